@@ -1,0 +1,61 @@
+import ./geometry { is_within }
+import ./lines { BadLine }
+
+fn refusal(text: Str) -> Text {
+  _ = read_board(text) catch BadLine(bad) { return "{bad.number}: {bad.message}" }
+  "accepted"
+}
+
+test "pads and traces are linked to their nets" {
+  board = read_board("""
+    \u{feff}# a comment
+    pad U1.1 RESET# round 0 0 1  # another\r
+
+    pad U1.2\tGND rect 3 0 1 2
+    trace RESET# 0.2 0 0 0 5 5 5
+    """)
+  expect board.copper().map(piece => board.nets.at(piece.net).name)
+    == ["RESET#", "GND", "RESET#", "RESET#"]
+}
+
+// Each pair of lines is given with the gap between its two pieces.
+test "each shape has the size that its line gives" {
+  (first, second, gap) = each(
+    ("pad a A round 0 0 2", "pad b B round 3 4 1", "3.5"),
+    ("pad a A rect 0 0 2 4", "pad b B round 4 6 1", "4.5"),
+    ("pad a A rect 0 0 2 4", "pad b B rect -4 -6 2 2", "3.605552"),
+    ("pad a A oval 0 0 6 2", "pad b B round -5 4 1", "3.5"),
+    ("pad a A oval 0 0 2 6", "pad b B round 3 6 1", "3.5"),
+    ("pad a A round 0 0 0.000001", "pad b B round 1 0 0.000001", "0.999999"),
+    ("trace A 0.5 0 0 10 0", "trace B 0.3 5 1 5 9", "0.6"),
+    ("pad a A oval -1e6 1e6 1e6 1e6", "pad b B rect 1e6 1e6 1e6 1e6", "1000000"),
+  )
+  copper = read_board("{first}\n{second}").copper()
+  expect is_within(copper[0].shape, copper[1].shape, read_length(gap))
+  expect not is_within(copper[0].shape, copper[1].shape, read_length(gap) - 2)
+}
+
+test "a pad can't be on two nets, or be listed twice" {
+  expect refusal("pad a A round 0 0 1\n\npad a {each("A", "B")} round 5 0 1")
+    == "3: there is already a pad a"
+}
+
+test "a bad line is refused with its reason" {
+  expect refusal("via a") == "1: expected pad or trace, but found via"
+  expect refusal("pad a round 0 0 1") == "1: expected pad NAME NET SHAPE X Y SIZE..."
+  expect refusal("pad a A rect 0 0 1").starts_with("1: expected round X Y DIAMETER, oval")
+  expect refusal("pad a A round 0 0 0") == "1: a size must be more than 0"
+  expect refusal("pad a A round 0 0 -1") == "1: -1 mm is negative"
+  expect refusal("pad a A round 1000001 0 1") == "1: 1000001 mm is more than a kilometre"
+  expect refusal("pad a A round 0.0000001 0 1")
+    == "1: expected millimetres with at most 6 decimals, but found 0.0000001"
+  expect refusal("trace A 1 0 0") == "1: expected trace NET WIDTH X Y X Y..."
+  expect refusal("trace A 1 0 0 1 1 2") == "1: the trace's last point has no Y"
+}
+
+test "damaged input is read or refused, without a panic" (position: u16, new_byte: u8?) {
+  var input = copy "pad a A oval 1e6 -1e6 1e6 2\npad b B rect 0 0 1 1\ntrace A 1 0 0 1 1 2 2".bytes
+  index = Int(position) % input.size
+  if new_byte is some(byte) { input[index] = byte } else { input.truncate(index) }
+  _ = refusal(input.utf8_lossy())
+}

@@ -1,0 +1,35 @@
+// What the three input files share: lines of words, comments, and lengths in millimetres.
+import ./geometry { Length, max_length, units_per_mm }
+
+// What's wrong with a line.
+pub data Problem { message: Text }
+pub data BadLine { number: Int, message: Text }
+
+// Passes `handle` the words of each line that has any. Only a word that starts with # begins a
+// comment, since a net may have a name such as RESET#.
+pub fn each_line(text: Str, handle: fn([Str]) fails Problem) fails BadLine {
+  for index, line in text.trim_prefix("\u{feff}").lines() {
+    all_words = line.words().list()
+    words = all_words[..all_words.find_where(word => word.starts_with("#")) else all_words.size]
+    if words.is_empty() { continue }
+    handle(words) catch problem { fail BadLine { number: index + 1, message: problem.message } }
+  }
+}
+
+type Millimetres = Decimal(6)
+const nanometres_per_mm = 1_000_000
+const units_per_nanometre = units_per_mm / nanometres_per_mm
+
+pub type Offset = Int where -max_length <= it <= max_length
+
+// A number with more decimals is refused, since rounding it could hide a neighbour.
+pub fn read_offset(word: Str) -> Offset {
+  millimetres = Millimetres.read(word)
+    else fail Problem { message: "expected millimetres with at most 6 decimals, but found {word}" }
+  Offset.of(i128(millimetres.units) * units_per_nanometre)
+    else fail Problem { message: "{word} mm is more than a kilometre" }
+}
+
+pub fn read_length(word: Str) -> Length {
+  Length.of(read_offset(word)) else fail Problem { message: "{word} mm is negative" }
+}
