@@ -2,7 +2,6 @@
 //
 // All arithmetic is exact, so rounding never decides whether two nets are neighbours. The unit is
 // half a nanometre, so that half of any size with six decimals of a millimetre is a whole number.
-import big
 
 pub const units_per_mm = 2_000_000
 
@@ -54,6 +53,12 @@ pub fn Bounds.is_near(self, other: Bounds, clearance: Length) -> Bool {
 
 // Returns true if the gap between the shapes' edges is at most the clearance, or they overlap.
 pub fn is_within(a: Shape, b: Shape, clearance: Length) -> Bool {
+  claim never panics
+  claim terminates
+
+  // A search can skip shapes whose bounds are far apart.
+  claim if result { a.bounds().is_near(b.bounds(), clearance) }
+
   if not a.bounds().is_near(b.bounds(), clearance) { return false }
 
   match (a, b) {
@@ -107,10 +112,10 @@ fn Segment.reaches(self, point: Point, reach: Reach) -> Bool {
   if along <= 0 { return distance_squared(@from, point) <= square(reach) }
   if along >= length_squared { return distance_squared(@to, point) <= square(reach) }
 
-  // The point is beside the segment, at a distance of cross / length. Squaring both sides of the
-  // comparison avoids a root, but needs more than 128 bits.
+  // The point is beside the segment, at a distance of cross / length. Rounding the square of that
+  // up doesn't change how it compares with a whole number. One that overflows is out of any reach.
   cross = @cross(point)
-  product(cross, cross).compare(product(square(reach), length_squared)) <= 0
+  cross.mul_div(cross, length_squared, :up) is some(gap_squared) and gap_squared <= square(reach)
 }
 
 fn Segment.dot(self, point: Point) -> i128 {
@@ -123,7 +128,3 @@ fn Segment.cross(self, point: Point) -> i128 {
 
 fn distance_squared(a: Point, b: Point) -> i128 { square(a.x - b.x) + square(a.y - b.y) }
 fn square(n: Int) -> i128 { i128(n) * n }
-
-fn product(a: i128, b: i128) -> big.Integer {
-  big.Integer.from_i128(a).mul(big.Integer.from_i128(b))
-}

@@ -1,0 +1,109 @@
+// Finds the nets whose copper comes within the clearance of each other.
+import idmap { ManyToMany }
+import ./board { Board, Net, NetId, Piece }
+import ./geometry { Length, is_within }
+
+pub type Neighbours = ManyToMany<Net, Net, ()>
+
+pub spec fn are_neighbours(board: Board, clearance: Length, a: NetId, b: NetId) -> Bool {
+  a != b and any first: Piece {
+    any second: Piece {
+      board.has_piece(first)
+        and first.net == a
+        and board.has_piece(second)
+        and second.net == b
+        and is_within(first.shape, second.shape, clearance)
+    }
+  }
+}
+
+pub fn find_neighbours(board: Board, clearance: Length) -> Neighbours {
+  claim every a: NetId {
+    every b: NetId { result.has(a, b) == are_neighbours(board, clearance, a, b) }
+  }
+
+  claim every a: NetId {
+    every b: NetId { result.has(a, b) == result.has(b, a) }
+  }
+
+  var pieces = board.copper()
+  pieces.sort_by_int(piece => piece.shape.bounds().left)
+  prove every piece: Piece { board.has_piece(piece) == pieces.has(piece) }
+  sweep(pieces, clearance)
+}
+
+spec fn is_close_pair(first: Piece, second: Piece, clearance: Length) -> Bool {
+  first.net != second.net and is_within(first.shape, second.shape, clearance)
+}
+
+// Every link comes from a close pair of pieces, and goes both ways.
+spec fn is_justified(links: Neighbours, pieces: [Piece], clearance: Length) -> Bool {
+  every a: NetId {
+    every b: NetId {
+      if links.has(a, b) {
+        links.has(b, a) and any first in pieces {
+          any second in pieces {
+            first.net == a and second.net == b and is_close_pair(first, second, clearance)
+          }
+        }
+      }
+    }
+  }
+}
+
+// Goes from left to right, so that a piece is only compared with those that begin within the
+// clearance of its right edge.
+fn sweep(pieces: [Piece], clearance: Length) -> Neighbours {
+  proved require every j in 0..pieces.size {
+    every i in 0..j {
+      pieces[i].shape.bounds().left <= pieces[j].shape.bounds().left
+    }
+  }
+
+  claim is_justified(result, pieces, clearance)
+  claim every first in pieces {
+    every second in pieces {
+      if is_close_pair(first, second, clearance) { result.has(first.net, second.net) }
+    }
+  }
+
+  var links: Neighbours = ManyToMany.new()
+  for index, piece in pieces {
+    invariant is_justified(links, pieces, clearance)
+    invariant every i in 0..index {
+      every j in i + 1..pieces.size {
+        if is_close_pair(pieces[i], pieces[j], clearance) {
+          links.has(pieces[i].net, pieces[j].net)
+        }
+      }
+    }
+
+    spec earlier = links
+    right = piece.shape.bounds().right
+    for later in index + 1..pieces.size {
+      invariant is_justified(links, pieces, clearance)
+      invariant every a: NetId {
+        every b: NetId {
+          if earlier.has(a, b) { links.has(a, b) }
+        }
+      }
+
+      invariant every j in index + 1..later {
+        if is_close_pair(piece, pieces[j], clearance) { links.has(piece.net, pieces[j].net) }
+      }
+
+      other = pieces[later]
+      if other.shape.bounds().left > right + clearance { break }
+      if other.net != piece.net and is_within(piece.shape, other.shape, clearance) {
+        prove is_close_pair(piece, other, clearance) and is_close_pair(other, piece, clearance) by {
+          geometry.is_within_is_symmetric(piece.shape, other.shape, clearance)
+        }
+
+        _ = links.add(piece.net, other.net, ())
+        _ = links.add(other.net, piece.net, ())
+      }
+    }
+  }
+
+  links
+}
