@@ -1,0 +1,111 @@
+// Works out how well the log covers each net, for shorts and for opens.
+import graph { UnionFind }
+import ./board { Board, NetId, PadId }
+import ./geometry { Length }
+import ./neighbours { Neighbours, are_neighbours, find_neighbours }
+import ./probing { Measurement }
+
+type NetPairs = Set<(NetId, NetId)>
+
+pub type Coverage {
+  pub readonly net: NetId,
+  pub readonly neighbour_count: Size,
+  pub readonly unmeasured_neighbours: List<NetId>,
+  // One pad from each group of the net's pads that measurements join.
+  pub readonly islands: List<PadId>,
+}
+
+pub fn Coverage.is_short_covered(self) -> Bool { @unmeasured_neighbours.is_empty() }
+pub fn Coverage.is_open_covered(self) -> Bool { @islands.size <= 1 }
+pub fn Coverage.is_complete(self) -> Bool { @is_short_covered() and @is_open_covered() }
+
+// The log holds a measurement between a pad of each net, in either order.
+pub spec fn was_measured(board: Board, log: [Measurement], a: NetId, b: NetId) -> Bool {
+  any entry in log {
+    first = board.net_pads.owner_of(entry.first)
+    second = board.net_pads.owner_of(entry.second)
+    (first == a and second == b) or (first == b and second == a)
+  }
+}
+
+// Returns each net's coverage, in the order of their names.
+pub fn assess(board: Board, clearance: Length, log: [Measurement]) -> List<Coverage> {
+  require every entry in log { board.pads.has(entry.first) and board.pads.has(entry.second) }
+
+  // No net is left out.
+  claim every net: NetId {
+    if board.nets.has(net) {
+      any coverage in result { coverage.net == net }
+    }
+  }
+
+  // A net is short-covered exactly when it was measured against every neighbour.
+  claim every coverage in result {
+    coverage.is_short_covered() == every other: NetId {
+      if are_neighbours(board, clearance, coverage.net, other) {
+        was_measured(board, log, coverage.net, other)
+      }
+    }
+  }
+
+  // No needed measurement is missing from a net's list, and none is asked for needlessly.
+  claim every coverage in result {
+    every other: NetId {
+      coverage.unmeasured_neighbours.has(other)
+        == (are_neighbours(board, clearance, coverage.net, other)
+          and not was_measured(board, log, coverage.net, other))
+    }
+  }
+
+  neighbours = find_neighbours(board, clearance)
+  measured = measured_pairs(board, log)
+  leaders = island_leaders(board, log)
+  nets = board.nets.by_id.ids().sorted_by(net => board.nets.at(net).name[..])
+  nets.map(net => Coverage {
+    net,
+    neighbour_count: neighbours.rights_of(net).size,
+    unmeasured_neighbours: unmeasured_neighbours(net, neighbours, measured),
+    islands: board.net_pads.members_of(net).filter(pad => leaders.has(pad)),
+  })
+}
+
+fn unmeasured_neighbours(net: NetId, neighbours: Neighbours, measured: NetPairs) -> List<NetId> {
+  claim every other: NetId {
+    result.has(other) == (neighbours.has(net, other) and not measured.has((net, other)))
+  }
+
+  neighbours.rights_of(net).filter(other => not measured.has((net, other)))
+}
+
+fn measured_pairs(board: Board, log: [Measurement]) -> NetPairs {
+  claim every a: NetId {
+    every b: NetId { result.has((a, b)) == was_measured(board, log, a, b) }
+  }
+
+  var pairs = Set<(NetId, NetId)>()
+  for index, entry in log {
+    invariant every a: NetId {
+      every b: NetId { pairs.has((a, b)) == was_measured(board, log[..index], a, b) }
+    }
+
+    (first, second) = (board.net_of(entry.first), board.net_of(entry.second))
+    pairs.add((first, second))
+    pairs.add((second, first))
+  }
+
+  pairs
+}
+
+// Returns one pad from each group that's joined by measurements within a net. A measurement between
+// two nets joins nothing, since it expects them to be apart.
+fn island_leaders(board: Board, log: [Measurement]) -> Set<PadId> {
+  pads = board.pads.by_id
+  var islands = UnionFind.new()
+  for entry in log {
+    if board.net_of(entry.first) == board.net_of(entry.second) {
+      _ = islands.union(pads.position_of(entry.first), pads.position_of(entry.second))
+    }
+  }
+
+  Set.of(pads.ids().filter(pad => islands.find(pads.position_of(pad)) == pads.position_of(pad)))
+}
