@@ -57,6 +57,10 @@ pub fn Board.net_of(self, pad: PadId) -> NetId {
   @net_pads.owner_of(pad) else panic("every pad has a net")
 }
 
+pub fn Board.in_name_order(self, nets: [NetId]) -> List<NetId> {
+  nets.sorted_by(net => @nets.at(net).name[..])
+}
+
 // A pad or a trace.
 pub data Piece { net: NetId, shape: Shape }
 

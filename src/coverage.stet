@@ -60,7 +60,7 @@ pub fn assess(board: Board, clearance: Length, log: [Measurement]) -> List<Cover
   neighbours = find_neighbours(board, clearance)
   measured = measured_pairs(board, log)
   leaders = island_leaders(board, log)
-  nets = board.nets.by_id.ids().sorted_by(net => board.nets.at(net).name[..])
+  nets = board.in_name_order(board.nets.by_id.ids())
   nets.map(net => Coverage {
     net,
     neighbour_count: neighbours.rights_of(net).size,

@@ -1,0 +1,87 @@
+// These tests run the real main on a simulated machine.
+import server/scenarios { CommandResult, run_command, write_file }
+
+const command = "board route log --clearance 0.2"
+
+// B is 0.2 mm from both A and C.
+const row = """
+  pad c C rect 2.4 0 1 1
+  pad b B rect 1.2 0 1 1
+  pad a1 A rect 0 0 1 1
+  pad a2 A rect 0 10 1 1
+  """
+
+fn with_files(board: Str, route: Str, log: Str, scene: fn()) {
+  scenarios.run(main, autostart: false, () => {
+    write_file("board", board)
+    write_file("route", route)
+    write_file("log", log)
+    scene()
+  })
+}
+
+fn printed(lines: [Text]) -> CommandResult { CommandResult { stdout: lines.join("\n") + "\n" } }
+
+fn refused(exit_code: u8, message: Str) -> CommandResult {
+  CommandResult { exit_code, stderr: "netcover: {message}\n" }
+}
+
+test "the nets that still need a measurement are printed" with scenarios {
+  with_files(row, "b c", "b c", () => {
+    expect run_command(command) == printed([
+      "2 of 3 nets still need a measurement:",
+      "A",
+      "  short to B: measure a1 b",
+      "  open: measure a1 a2",
+      "B",
+      "  short to A: measure b a1",
+    ])
+    expect run_command("board route log -c 0.19")
+      == printed(["1 of 3 nets still needs a measurement:", "A", "  open: measure a1 a2"])
+  })
+}
+
+test "a measurement off the route counts, with a warning" with scenarios {
+  with_files(row, "a1 b", "a1 a2\na1 b\nb c", () => {
+    expect run_command(command) == printed([
+      "Every net is covered for shorts and opens.",
+      "Warning: the log has pads that the route never visits: a2 c",
+    ])
+  })
+}
+
+test "a net with no pads is named, with its control characters replaced" with scenarios {
+  with_files("pad a A round 0 0 1\ntrace B\u{1b} 1 0 1 5 1", "", "", () => {
+    expect run_command(command) == printed([
+      "2 of 2 nets still need a measurement:",
+      "A",
+      "  short to B\u{fffd}: B\u{fffd} has no pad to probe",
+      "B\u{fffd}",
+      "  short to A: B\u{fffd} has no pad to probe",
+    ])
+  })
+}
+
+test "an empty board isn't called covered" with scenarios {
+  with_files("", "", "", () => {
+    expect run_command(command) == printed(["The board has no nets."])
+  })
+}
+
+test "a bad line is reported with its file and number" with scenarios {
+  with_files(row, "b\nz", "b", () => {
+    expect run_command(command) == refused(1, "route:2: the board has no pad z")
+    write_file("route", "b")
+    expect run_command(command) == refused(1, "log:1: expected the names of two pads")
+    write_file("board", row + "\npad b C round 9 9 1")
+    expect run_command(command) == refused(1, "board:5: there is already a pad b")
+  })
+}
+
+test "a bad argument exits with 2" with scenarios {
+  with_files(row, "", "", () => {
+    expect run_command("board route x -c 1") == refused(2, "x: no such file or folder")
+    expect run_command("board route log -c -1") == refused(2, "--clearance: -1 mm is negative")
+    expect run_command("board route log").exit_code == 2
+  })
+}
