@@ -33,3 +33,9 @@ pub fn read_offset(word: Str) -> Offset {
 pub fn read_length(word: Str) -> Length {
   Length.of(read_offset(word)) else fail Problem { message: "{word} mm is negative" }
 }
+
+pub fn millimetres(length: Length) -> Text {
+  Millimetres.units(length / units_per_nanometre).text().without_trailing_zeros()
+}
+
+expect millimetres(read_length(each("0.250", ".25"))) == "0.25"

@@ -1,10 +1,12 @@
-// The command: it reads the three files, and prints the nets that still need a measurement.
+// The command: it reads the three files, saves the picture, and prints the nets that still need a
+// measurement.
 import cli
 import io
 import system
 import ./board_file { read_board }
 import ./coverage { assess }
 import ./lines { BadLine }
+import ./picture { picture }
 import ./probing { read_log, read_route }
 import ./report { report }
 
@@ -14,10 +16,15 @@ data Options {
   route: cli.File,  // the pads that the probe visits, in order
   log: cli.File,    // the pairs of pads that were measured
   clearance: Text,  // nets this close, in millimetres, are neighbours
+  out: cli.File,    // where to save the SVG
 }
 
 Options is cli.Cli {
-  board as "BOARD", route as "ROUTE", log as "LOG", clearance as "-c --clearance MM"
+  board as "BOARD",
+  route as "ROUTE",
+  log as "LOG",
+  clearance as "-c --clearance MM",
+  out as "-o --out FILE"
 }
 
 table Trouble  | exit_code: u8 {
@@ -38,6 +45,21 @@ fn load<T: Owned>(file: cli.File, parse: fn(Str) -> T fails BadLine) -> T {
   }
 }
 
+fn save_picture(options: Options, svg: Str) {
+  out = options.out.path()
+  {
+    if [options.board, options.route, options.log].any(
+      input => io.is_same_file(input.path(), out)
+    ) {
+      fail Failure { trouble: :bad_argument, message: "--out is one of the input files" }
+    }
+
+    io.save_or_print(out, add => add(svg))
+  } catch io.Error(e) {
+    fail Failure { trouble: :output_lost, message: "the picture wasn't saved: {e.unquoted()}" }
+  }
+}
+
 fn run(options: Options) {
   clearance = lines.read_length(options.clearance) catch problem {
     fail Failure { trouble: :bad_argument, message: "--clearance: {problem.message}" }
@@ -48,6 +70,7 @@ fn run(options: Options) {
   log = load(options.log, text => read_log(text, board))
   nets = assess(board, clearance, log)
 
+  save_picture(options, picture(board, clearance, nets))
   io.with_stdout(add => add(report(board, nets, route, log))) catch e {
     fail Failure { trouble: :output_lost, message: "the report is incomplete: {e.text()}" }
   }

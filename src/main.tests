@@ -1,7 +1,7 @@
 // These tests run the real main on a simulated machine.
-import server/scenarios { CommandResult, run_command, write_file }
+import server/scenarios { CommandResult, check_all_or_nothing, read_file, run_command, write_file }
 
-const command = "board route log --clearance 0.2"
+const command = "board route log --clearance 0.2 --out out.svg"
 
 // B is 0.2 mm from both A and C.
 const row = """
@@ -36,7 +36,7 @@ test "the nets that still need a measurement are printed" with scenarios {
       "B",
       "  short to A: measure b a1",
     ])
-    expect run_command("board route log -c 0.19")
+    expect run_command("board route log -c 0.19 -o out.svg")
       == printed(["1 of 3 nets still needs a measurement:", "A", "  open: measure a1 a2"])
   })
 }
@@ -75,13 +75,37 @@ test "a bad line is reported with its file and number" with scenarios {
     expect run_command(command) == refused(1, "log:1: expected the names of two pads")
     write_file("board", row + "\npad b C round 9 9 1")
     expect run_command(command) == refused(1, "board:5: there is already a pad b")
+    expect read_file("out.svg") is none
   })
 }
 
 test "a bad argument exits with 2" with scenarios {
   with_files(row, "", "", () => {
-    expect run_command("board route x -c 1") == refused(2, "x: no such file or folder")
-    expect run_command("board route log -c -1") == refused(2, "--clearance: -1 mm is negative")
+    expect run_command("board route x -c 1 -o out.svg") == refused(2, "x: no such file or folder")
+    expect run_command("board route log -c -1 -o out.svg")
+      == refused(2, "--clearance: -1 mm is negative")
     expect run_command("board route log").exit_code == 2
+  })
+}
+
+test "the picture is saved whole or not at all" with scenarios {
+  with_files(row, "b c", "b c", () => {
+    write_file("out.svg", "an older picture")
+    check_all_or_nothing(command)
+  })
+}
+
+test "the picture never replaces an input" with scenarios {
+  with_files(row, "b", "b c", () => {
+    expect run_command("board route log -c 1 -o {each("board", "./route", "log")}")
+      == refused(2, "--out is one of the input files")
+    expect read_file("board") == row and read_file("route") == "b" and read_file("log") == "b c"
+  })
+}
+
+test "a picture that can't be saved exits with 3" with scenarios {
+  with_files(row, "", "", () => {
+    expect run_command("board route log -c 1 -o none/out.svg")
+      == refused(3, "the picture wasn't saved: none/out.svg: no such file or folder")
   })
 }

@@ -1,0 +1,36 @@
+// The picture's colours. Those for coverage are Okabe and Ito's, which colour-blind people can
+// tell apart.
+import shading { Rgb, srgb }
+import ./coverage { Coverage }
+
+pub const page = srgb(0x0f1419)
+pub const laminate = srgb(0x1b252d)
+pub const ink = srgb(0xf2f5f7)
+
+pub table Grade | hex: u32 | title: Str {
+  both          | 0x009e73 | "Covered for shorts and opens"
+  shorts_only   | 0x56b4e9 | "Shorts only"
+  opens_only    | 0xf0e442 | "Opens only"
+  neither       | 0xd55e00 | "Neither"
+}
+
+pub fn grade(coverage: Coverage) -> Grade {
+  match (coverage.is_short_covered(), coverage.is_open_covered()) {
+    (true, true) => :both
+    (true, false) => :shorts_only
+    (false, true) => :opens_only
+    (false, false) => :neither
+  }
+}
+
+pub fn Grade.pad_colour(self) -> Rgb { srgb(@hex) }
+
+// A trace is dimmer than a pad, as if it were under the solder mask.
+pub fn Grade.trace_colour(self) -> Rgb { @pad_colour().mix(laminate, 0.45) }
+
+pub fn css(colour: Rgb) -> Text {
+  [red, green, blue, _] = colour.opaque().to_packed().le_bytes()
+  "#{red.hex(2)}{green.hex(2)}{blue.hex(2)}"
+}
+
+expect css(Grade.neither.pad_colour()) == "#d55e00"

@@ -1,0 +1,76 @@
+// Draws the board as SVG.
+import markup
+import ./board { Board }
+import ./coverage { Coverage }
+import ./geometry { Length, Shape, Stroke }
+import ./palette { Grade, css, grade }
+import ./view { Frame, View, margin, page_width, px }
+import ./lines
+
+const board_top = 120.0
+
+pub fn picture(board: Board, clearance: Length, nets: [Coverage]) -> Text {
+  view = View.new(board, board_top)
+  (width, height) = (px(page_width), px(view.top + view.height() + margin))
+  svg: Html = """
+    <svg xmlns="http://www.w3.org/2000/svg" width="{width}" height="{height}" viewBox="0 0 {width} {height}" font-family="sans-serif" font-size="14" fill="{css(palette.ink)}" stroke-linecap="round" stroke-linejoin="round">
+    <rect width="{width}" height="{height}" fill="{css(palette.page)}"/>
+    {heading(clearance, nets)}
+    <rect x="{px(margin)}" y="{px(view.top)}" width="{px(page_width - 2.0 * margin)}" height="{px(view.height())}" rx="12" fill="{css(palette.laminate)}"/>
+    {nets.map(net => copper(board, view, net))}</svg>
+
+    """
+  svg.xml()
+}
+
+fn heading(clearance: Length, nets: [Coverage]) -> Html {
+  shorts = nets.count(net => net.is_short_covered())
+  opens = nets.count(net => net.is_open_covered())
+  var legend = List<Html>(), x = margin
+  for kind in Grade.all {
+    label = "{kind.title} ({nets.count(net => grade(net) == kind)})"
+    legend.push("""
+      <rect x="{px(x)}" y="88" width="22" height="14" rx="3" fill="{css(kind.pad_colour())}"/><text x="{px(x + 30.0)}" y="100">{label}</text>
+
+      """)
+    x += 50.0 + 7.5 * F64(label.size)
+  }
+
+  """
+    <text x="{px(margin)}" y="44" font-size="24" font-weight="bold">Net coverage</text>
+    <text x="{px(margin)}" y="68" opacity="0.75">{shorts} of {nets.size} short-covered at a clearance of {lines.millimetres(clearance)} mm, and {opens} open-covered</text>
+    {legend}
+    """
+}
+
+// A net's copper, with a title that a browser shows when the pointer is over it.
+fn copper(board: Board, view: View, coverage: Coverage) -> Html {
+  kind = grade(coverage)
+  traces =
+    board.net_traces.members_of(coverage.net).map(trace => line(view, board.traces.at(trace)))
+  pads =
+    board.net_pads.members_of(coverage.net).map(pad => pad_shape(view, board.pads.at(pad).shape))
+  """
+    <g class="net" fill="{css(kind.pad_colour())}" stroke="{css(kind.trace_colour())}"><title>{board.nets.at(coverage.net).name}: {kind.title}</title>
+    {traces}{pads}</g>
+
+    """
+}
+
+fn line(view: View, stroke: Stroke) -> Html {
+  (from, to) = (view.spot(stroke.line.from), view.spot(stroke.line.to))
+  """
+    <line x1="{px(from.x)}" y1="{px(from.y)}" x2="{px(to.x)}" y2="{px(to.y)}" stroke-width="{px(view.pixels(2 * stroke.radius))}"/>
+
+    """
+}
+
+// An oval pad lies along an axis, so it's a rectangle with round corners.
+fn pad_shape(view: View, shape: Shape) -> Html {
+  Frame { centre, width, height } = view.frame(shape.bounds())
+  radius = if shape is :stroke(stroke) { view.pixels(stroke.radius) } else { 0.0 }
+  """
+    <rect x="{px(centre.x - width / 2.0)}" y="{px(centre.y - height / 2.0)}" width="{px(width)}" height="{px(height)}" rx="{px(radius)}" stroke="none"/>
+
+    """
+}

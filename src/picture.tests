@@ -1,0 +1,56 @@
+import ./board_file { read_board }
+import ./coverage { assess }
+import ./lines { read_length }
+import ./model { Job }
+import ./probing { read_log }
+
+fn draw(board_text: Str, log: Str = "") -> Text {
+  board = read_board(board_text)
+  clearance = read_length(model.clearance)
+  picture(board, clearance, assess(board, clearance, read_log(log, board)))
+}
+
+// Returns the lines of the SVG that start with the prefix.
+fn elements(svg: Str, prefix: Str) -> List<Text> {
+  svg.lines().filter(line => line.starts_with(prefix)).map(line => "{line}")
+}
+
+// The copper is 10.6 by 4 mm, so a millimetre is 100 pixels, and (0, 0) is at (70, 560).
+const corners = """
+  pad a A rect 1 0.5 2 1
+  pad b B oval 10.1 3 1 2
+  trace A 0.2 1 0.5 5 3
+  """
+
+test "copper is drawn to scale, with y pointing up" {
+  svg = draw(corners)
+  expect svg.contains(`<rect x="70" y="460" width="200" height="100" rx="0"`)
+  expect svg.contains(`<rect x="1030" y="160" width="100" height="200" rx="50"`)
+  expect svg.contains(`<line x1="170" y1="510" x2="570" y2="260" stroke-width="20"`)
+}
+
+test "each net has the colour of its coverage in the model" (job: Job) {
+  groups = elements(draw(job.board_text(), job.log_text()), `<g class="net"`)
+  expect groups.size == job.nets().size
+  for index, net in job.nets() {
+    colour = match (job.is_short_covered(net), job.is_open_covered(net)) {
+      (true, true) => "#009e73"
+      (true, false) => "#56b4e9"
+      (false, true) => "#f0e442"
+      (false, false) => "#d55e00"
+    }
+
+    expect groups[index].contains("fill=\"{colour}\"")
+      and groups[index].contains("<title>{net.name}:")
+  }
+}
+
+test "a net's name can't add markup" {
+  svg = draw("pad a <script>&\u{1} round 0 0 1")
+  expect svg.contains("&lt;script&gt;&amp;") and not svg.contains("<script") and not svg.has(1)
+}
+
+test "an empty, tiny or huge board has a finite picture" {
+  svg = draw(each("", "pad a A round 0 0 0.000001", "trace A 0.000001 -1e6 0 1e6 0"))
+  expect not svg.contains("NaN") and not svg.contains("inf")
+}
