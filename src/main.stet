@@ -70,7 +70,7 @@ fn run(options: Options) {
   log = load(options.log, text => read_log(text, board))
   nets = assess(board, clearance, log)
 
-  save_picture(options, picture(board, clearance, nets))
+  save_picture(options, picture(board, clearance, nets, route))
   io.with_stdout(add => add(report(board, nets, route, log))) catch e {
     fail Failure { trouble: :output_lost, message: "the report is incomplete: {e.text()}" }
   }

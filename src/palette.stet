@@ -28,6 +28,15 @@ pub fn Grade.pad_colour(self) -> Rgb { srgb(@hex) }
 // A trace is dimmer than a pad, as if it were under the solder mask.
 pub fn Grade.trace_colour(self) -> Rgb { @pad_colour().mix(laminate, 0.45) }
 
+const route_start = srgb(0xffffff)
+const route_end = srgb(0xe060ff)
+
+// The route's colour changes as its progress goes from 0 to 1.
+pub fn route_colour(progress: F64) -> Rgb {
+  // Colours blend in linear light, where white would take up most of the way.
+  route_start.mix(route_end, F32(progress.sqrt()))
+}
+
 pub fn css(colour: Rgb) -> Text {
   [red, green, blue, _] = colour.opaque().to_packed().le_bytes()
   "#{red.hex(2)}{green.hex(2)}{blue.hex(2)}"

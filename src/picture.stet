@@ -1,15 +1,16 @@
 // Draws the board as SVG.
 import markup
-import ./board { Board }
+import ./board { Board, PadId }
 import ./coverage { Coverage }
 import ./geometry { Length, Shape, Stroke }
+import ./overlay
 import ./palette { Grade, css, grade }
 import ./view { Frame, View, margin, page_width, px }
 import ./lines
 
 const board_top = 120.0
 
-pub fn picture(board: Board, clearance: Length, nets: [Coverage]) -> Text {
+pub fn picture(board: Board, clearance: Length, nets: [Coverage], route: [PadId]) -> Text {
   view = View.new(board, board_top)
   (width, height) = (px(page_width), px(view.top + view.height() + margin))
   svg: Html = """
@@ -17,7 +18,7 @@ pub fn picture(board: Board, clearance: Length, nets: [Coverage]) -> Text {
     <rect width="{width}" height="{height}" fill="{css(palette.page)}"/>
     {heading(clearance, nets)}
     <rect x="{px(margin)}" y="{px(view.top)}" width="{px(page_width - 2.0 * margin)}" height="{px(view.height())}" rx="12" fill="{css(palette.laminate)}"/>
-    {nets.map(net => copper(board, view, net))}</svg>
+    {nets.map(net => copper(board, view, net))}{overlay.route(board, view, route)}</svg>
 
     """
   svg.xml()

@@ -2,12 +2,17 @@ import ./board_file { read_board }
 import ./coverage { assess }
 import ./lines { read_length }
 import ./model { Job }
-import ./probing { read_log }
+import ./probing { read_log, read_route }
 
-fn draw(board_text: Str, log: Str = "") -> Text {
+fn draw(board_text: Str, log: Str = "", route: Str = "") -> Text {
   board = read_board(board_text)
   clearance = read_length(model.clearance)
-  picture(board, clearance, assess(board, clearance, read_log(log, board)))
+  picture(
+    board,
+    clearance,
+    assess(board, clearance, read_log(log, board)),
+    read_route(route, board),
+  )
 }
 
 // Returns the lines of the SVG that start with the prefix.
@@ -53,4 +58,21 @@ test "a net's name can't add markup" {
 test "an empty, tiny or huge board has a finite picture" {
   svg = draw(each("", "pad a A round 0 0 0.000001", "trace A 0.000001 -1e6 0 1e6 0"))
   expect not svg.contains("NaN") and not svg.contains("inf")
+}
+
+test "the route is drawn over the copper, from pad to pad in order" {
+  svg = draw(corners, route: "b a a b")
+  expect elements(svg, `<path class="hop"`).map(hop => "{hop.split('"').get(3) else ""}")
+    == ["M1080 260L170 510", "M170 510L1080 260"]
+  expect elements(svg, `<circle class="stop"`).size == 4
+  expect not (svg.cut_text(`<g class="route"`).1 else panic("there's a route")).contains(
+    `class="net"`
+  )
+}
+
+test "a route of one pad has no hops, and an empty one has no stops" {
+  svg = draw(corners, route: "a")
+  expect svg.contains(`class="stop" cx="170" cy="510"`)
+  expect not svg.contains(`class="hop"`) and not svg.contains("NaN")
+  expect not draw(corners).contains(`class="stop"`)
 }

@@ -13,6 +13,8 @@ pub data Spot { x: F64, y: F64 }
 // Where a pad or a trace is on the page.
 pub data Frame { centre: Spot, width: F64, height: F64 }
 
+pub fn Frame.short_side(self) -> F64 { min(@width, @height) }
+
 pub type View { extent: Bounds, pixels_per_unit: F64, pub readonly top: F64 }
 
 // Fits all the copper in a panel that's as wide as the page's margins allow.
