@@ -1,6 +1,7 @@
 // What's drawn over the copper. It's all sized by the pads, so that it doesn't bury a dense board.
 import markup
 import ./board { Board, PadId }
+import ./coverage { Coverage }
 import ./palette { css, route_colour }
 import ./view { Frame, Spot, View, px }
 
@@ -35,12 +36,58 @@ pub fn route(board: Board, view: View, pads: [PadId]) -> Html {
     """
 }
 
-// A line with an arrowhead halfway along it.
+// A line with an arrowhead halfway along it. Its dark edge shows up on bright copper.
 fn hop(from: Spot, to: Spot, colour: Str, width: F64) -> Html {
   degrees = (to.y - from.y).atan2(to.x - from.x).to_degrees()
+  path = "M{px(from.x)} {px(from.y)}L{px(to.x)} {px(to.y)}"
   """
-    <path class="hop" d="M{px(from.x)} {px(from.y)}L{px(to.x)} {px(to.y)}" stroke="{colour}" opacity="0.8"/>
+    <path d="{path}" stroke="{css(palette.page)}" stroke-width="{px(2.0 * width)}" opacity="0.5"/>
+    <path class="hop" d="{path}" stroke="{colour}"/>
     <path d="M3 0L-2 2.2V-2.2Z" fill="{colour}" transform="translate({px((from.x + to.x) / 2.0)} {px((from.y + to.y) / 2.0)}) rotate({px(degrees)}) scale({px(width)})"/>
+
+    """
+}
+
+// Marks each pad of a short-covered net with a tick, or its first trace if it has no pads.
+pub fn marks(board: Board, view: View, coverage: Coverage) -> Html {
+  if not coverage.is_short_covered() { return "" }
+
+  var ticks =
+    board.net_pads.members_of(coverage.net).map(pad => corner_tick(pad_frame(board, view, pad)))
+  if ticks.is_empty() and board.net_traces.members_of(coverage.net).first() is some(trace) {
+    stroke = board.traces.at(trace)
+    ticks.push(tick(view.spot(stroke.line.from), min(view.pixels(2 * stroke.radius), 9.0)))
+  }
+
+  """
+    <g class="short-covered"><title>{board.nets.at(coverage.net).name} is short-covered</title>
+    {ticks}</g>
+
+    """
+}
+
+// The tick stays inside the frame, so that it can't be taken for the next pad's.
+fn corner_tick(frame: Frame) -> Html {
+  Frame { centre, width, height } = frame
+  radius = min(min(0.42 * frame.short_side(), 0.25 * max(width, height)), 9.0)
+  tick(Spot { x: centre.x + width / 2.0 - radius, y: centre.y - height / 2.0 + radius }, radius)
+}
+
+pub fn tick(centre: Spot, radius: F64) -> Html {
+  """
+    <g class="tick" transform="translate({px(centre.x)} {px(centre.y)}) scale({px(radius)})" stroke="{css(palette.page)}"><circle r="1" stroke-width="0.14"/><path d="M-.5 0L-.12 .4L.5 -.38" fill="none" stroke-width="0.28"/></g>
+
+    """
+}
+
+// Writes the net's name just above its largest pad.
+pub fn label(board: Board, view: View, coverage: Coverage) -> Html {
+  frames = board.net_pads.members_of(coverage.net).map(pad => pad_frame(board, view, pad))
+  frame = frames.min_by(frame => -frame.short_side()) else return ""
+  name = board.nets.at(coverage.net).name
+  size = min(0.5 * frame.short_side(), 13.0)
+  """
+    <text x="{px(frame.centre.x)}" y="{px(frame.centre.y - frame.height / 2.0 - 0.25 * size)}" font-size="{px(size)}" text-anchor="middle" stroke="{css(palette.laminate)}" stroke-width="{px(size / 4.0)}" paint-order="stroke">{name}</text>
 
     """
 }

@@ -5,7 +5,7 @@ import ./coverage { Coverage }
 import ./geometry { Length, Shape, Stroke }
 import ./overlay
 import ./palette { Grade, css, grade }
-import ./view { Frame, View, margin, page_width, px }
+import ./view { Frame, Spot, View, margin, page_width, px }
 import ./lines
 
 const board_top = 120.0
@@ -18,7 +18,8 @@ pub fn picture(board: Board, clearance: Length, nets: [Coverage], route: [PadId]
     <rect width="{width}" height="{height}" fill="{css(palette.page)}"/>
     {heading(clearance, nets)}
     <rect x="{px(margin)}" y="{px(view.top)}" width="{px(page_width - 2.0 * margin)}" height="{px(view.height())}" rx="12" fill="{css(palette.laminate)}"/>
-    {nets.map(net => copper(board, view, net))}{overlay.route(board, view, route)}</svg>
+    {nets.map(net => copper(board, view, net))}{overlay.route(board, view, route)}
+    {nets.map(net => overlay.label(board, view, net))}{nets.map(net => overlay.marks(board, view, net))}</svg>
 
     """
   svg.xml()
@@ -40,8 +41,20 @@ fn heading(clearance: Length, nets: [Coverage]) -> Html {
   """
     <text x="{px(margin)}" y="44" font-size="24" font-weight="bold">Net coverage</text>
     <text x="{px(margin)}" y="68" opacity="0.75">{shorts} of {nets.size} short-covered at a clearance of {lines.millimetres(clearance)} mm, and {opens} open-covered</text>
-    {legend}
+    {legend}{overlay.tick(Spot { x: x + 9.0, y: 95.0 }, 9.0)}<text x="{px(x + 26.0)}" y="100">Short-covered</text>
+    {route_key(x + 160.0)}
     """
+}
+
+fn route_key(x: F64) -> Html {
+  dots = List.filled_by(4, step => route_dot(x + 10.0 * F64(step), F64(step) / 3.0))
+  """
+    {dots}<text x="{px(x + 44.0)}" y="100">Probe route</text>
+    """
+}
+
+fn route_dot(x: F64, progress: F64) -> Html {
+  "<circle cx='{px(x)}' cy='95' r='4' fill='{css(palette.route_colour(progress))}'/>"
 }
 
 // A net's copper, with a title that a browser shows when the pointer is over it.

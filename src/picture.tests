@@ -76,3 +76,26 @@ test "a route of one pad has no hops, and an empty one has no stops" {
   expect not svg.contains(`class="hop"`) and not svg.contains("NaN")
   expect not draw(corners).contains(`class="stop"`)
 }
+
+test "the marked nets are those that the model finds short-covered" (job: Job) {
+  svg = draw(job.board_text(), job.log_text())
+  covered = job.nets().filter(net => job.is_short_covered(net))
+  expect elements(svg, `<g class="short-covered"`)
+    == covered.map(net => "<g class=\"short-covered\"><title>{net.name} is short-covered</title>")
+
+  // There's a tick on each of their pads, and one in the legend.
+  expect svg.count(`class="tick"`) == job.squares.count(square => covered.has(square.net)) + 1
+}
+
+test "a tick is inside its pad" {
+  expect draw(corners).contains(`class="tick" transform="translate(261 469) scale(9)"`)
+}
+
+test "a short-covered net with no pads is marked on its trace" {
+  expect draw("trace A 0.2 0 0 10.4 0").contains(`class="tick" transform="translate(80 170)`)
+}
+
+test "each net is named once on the board" {
+  svg = draw(corners + "\npad a2 A round 5 3 0.5")
+  expect svg.count(">A</text>") == 1 and svg.count(">B</text>") == 1
+}
