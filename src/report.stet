@@ -32,7 +32,7 @@ fn summary(incomplete: Size, total: Size) -> Text {
   if total == 0 { return "The board has no nets." }
   if incomplete == 0 { return "Every net is covered for shorts and opens." }
   verb = if incomplete == 1 { "needs" } else { "need" }
-  "{incomplete} of {total.with_noun("net", "nets")} still {verb} a measurement:"
+  "{incomplete.with_commas()} of {total.with_noun("net", "nets")} still {verb} a measurement:"
 }
 
 fn short_advice(board: Board, net: NetId, other: NetId) -> Text {
