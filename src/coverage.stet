@@ -9,7 +9,6 @@ type NetPairs = Set<(NetId, NetId)>
 
 pub type Coverage {
   pub readonly net: NetId,
-  pub readonly neighbour_count: Size,
   pub readonly unmeasured_neighbours: List<NetId>,
   // One pad from each group of the net's pads that measurements join.
   pub readonly islands: List<PadId>,
@@ -63,7 +62,6 @@ pub fn assess(board: Board, clearance: Length, log: [Measurement]) -> List<Cover
   nets = board.in_name_order(board.nets.by_id.ids())
   nets.map(net => Coverage {
     net,
-    neighbour_count: neighbours.rights_of(net).size,
     unmeasured_neighbours: unmeasured_neighbours(net, neighbours, measured),
     islands: board.net_pads.members_of(net).filter(pad => leaders.has(pad)),
   })
