@@ -1,3 +1,5 @@
+import random
+
 fn stroke(x1: Int, y1: Int, x2: Int, y2: Int, radius: Int) -> Shape {
   line = Segment { from: Point { x: x1, y: y1 }, to: Point { x: x2, y: y2 } }
   :stroke(Stroke { line, radius })
@@ -77,12 +79,38 @@ fn Sketch.distance_to(self, x: F64, y: F64) -> F64 {
 // The model searches for the closest points, with none of the code's formulas. On so small a grid,
 // a gap that isn't equal to the clearance differs from it by over 0.00005, so the search's error
 // can't change the answer.
-test "agrees with a search for the closest points" (a: Sketch, b: Sketch, is_huge: Bool) {
-  scale = if is_huge { max_length / 9 } else { 1 }
+fn expect_agreement(a: Sketch, b: Sketch, scale: Int) {
   gap = a.least((x, y) => b.distance_to(x, y)) - F64(a.radius() + b.radius())
   for clearance in 0..=9 {
     expect is_within(a.shape(scale), b.shape(scale), clearance * scale)
       == (gap <= F64(clearance) + 0.00001)
+  }
+}
+
+test "agrees with a search for the closest points" (a: Sketch, b: Sketch, is_huge: Bool) {
+  expect_agreement(a, b, if is_huge { max_length / 9 } else { 1 })
+}
+
+fn random_sketch(edit rng: random.Rng) -> Sketch {
+  Sketch {
+    is_rectangle: rng.below(3) == 0,
+    x1: rng.below(19) - 9,
+    y1: rng.below(19) - 9,
+    x2: rng.below(19) - 9,
+    y2: rng.below(19) - 9,
+    width: rng.below(6),
+  }
+}
+
+// Generated values lean toward 0 and the ends of ranges, so they miss most of the ways that two
+// shapes can face each other.
+test "agrees with the search on shapes that are spread evenly" {
+  set_time_limit(120s)
+  var rng = random.new(1)
+  for _ in 0..4000 {
+    (a, b) = (random_sketch(edit rng), random_sketch(edit rng))
+    expect_agreement(a, b, 1)
+    expect_agreement(b, a, max_length / 9)
   }
 }
 
