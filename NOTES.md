@@ -14,3 +14,13 @@
 5. A net is open-covered only when measurements join all of its pads.
 6. Every net that still needs a measurement is printed, and making the printed measurements is enough.
 7. The picture marks the short-covered nets, and no others.
+
+## Other rules
+- Nets whose copper touches or overlaps are neighbours like any others. The board's design isn't checked.
+- A net with no pads can't be probed, so if it has neighbours, neither it nor they are short-covered, and the report says why. If it has none, its tick is on its first trace.
+- The log holds no readings, since coverage is about what was measured and not whether it passed. A line with a third word is refused, and so is a pad that's measured against itself.
+- A pad in the route or the log that isn't on the board is an error. Nothing is saved or printed after an error in the input.
+- Pads lie along the axes. There are no rotated pads, arcs or poured areas, so those have to be given as traces and rectangles that cover them.
+- A number is never rounded: one with more than six decimals is refused. So is one beyond a kilometre, which keeps the arithmetic exact. A size must be more than 0, but the clearance may be 0.
+- Names are case-sensitive. Nets are printed in the byte order of their names, and a missing measurement between two nets is listed under both. The suggested pads are the first of each net in the board's file, and may be off the route.
+- `--out` is refused if it names one of the inputs.
