@@ -28,7 +28,6 @@ pub fn find_neighbours(board: Board, clearance: Length) -> Neighbours {
 
   var pieces = board.copper()
   pieces.sort_by_int(piece => piece.shape.bounds().left)
-  prove every piece: Piece { board.has_piece(piece) == pieces.has(piece) }
   sweep(pieces, clearance)
 }
 

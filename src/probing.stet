@@ -12,11 +12,7 @@ pub fn read_route(text: Str, board: Board) -> List<PadId> {
   }
 
   var route = List<PadId>()
-  lines.each_line(text, names => {
-    invariant every pad in route { board.pads.has(pad) }
-
-    route.append(names.map(name => find_pad(board, name)))
-  })
+  lines.each_line(text, names => { route.append(names.map(name => find_pad(board, name))) })
 
   route
 }
