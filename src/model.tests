@@ -1,27 +1,108 @@
 // Small generated jobs, and a plain model of the spec that calls none of the program's code.
-//
-// Pads are 1 mm squares on a grid of 1.2 mm. With a clearance of 0.2 mm, two of them are within it
-// if they're in the same cell or in cells that share a side.
-pub const clearance = "0.2"
+// Lengths are in tenths of a millimetre, so a gap is often exactly the clearance.
+import random
 
 pub type Name = a | b | c | d
-type Cell = Int where 0 <= it <= 2
-pub data Square { net: Name, column: Cell, row: Cell }
-pub data Job { squares: List<Square>, probes: List<(u8, u8)> }
+type Place = Int where -6 <= it <= 24
+type Half = Int where 1 <= it <= 5
+type Gap = Int where 0 <= it <= 6
+type Direction = Int where -1 <= it <= 1
+
+// A trace runs along an axis or a diagonal.
+data Leg { right: Direction, up: Direction, steps: Gap }
+type MoreLegs = List<Leg> where it.size <= 2
+
+type Form =
+  | round(radius: Half)
+  | rect(half_width: Half, half_height: Half)
+  | oval(half_width: Half, half_height: Half)
+  | trace(radius: Half, first: Leg, more: MoreLegs)
+
+// One line of the board's file.
+data Item { net: Name, x: Place, y: Place, form: Form }
+pub data Job { items: List<Item>, probes: List<(u8, u8)>, clearance: Gap }
+
+// Generated values lean toward 0 and the ends of ranges, so some jobs are spread evenly instead.
+pub type Sample = generated(Job) | spread(seed: u64)
+
+pub fn Sample.job(self) -> Job {
+  match self {
+    :generated(job) => job
+    :spread(seed) => spread_job(seed)
+  }
+}
+
+pub fn spread_job(seed: u64) -> Job {
+  var rng = random.new(seed), job = Job { items: [], probes: [], clearance: rng.below(7) }
+  for _ in 0..2 + rng.below(9) {
+    (x, y) = (rng.below(31) - 6, rng.below(31) - 6)
+    job.items.push(Item { net: Name.all[rng.below(4)], x, y, form: random_form(edit rng) })
+  }
+
+  for _ in 0..rng.below(12) { job.probes.push((u8(rng.below(256)), u8(rng.below(256)))) }
+  job
+}
+
+fn random_form(edit rng: random.Rng) -> Form {
+  (first, second) = (1 + rng.below(5), 1 + rng.below(5))
+  match rng.below(4) {
+    0 => :round(first)
+    1 => :rect(first, second)
+    2 => :oval(first, second)
+    else => {
+      leg = random_leg(edit rng)
+      :trace(first, leg, List.filled_by(rng.below(3), _ => random_leg(edit rng)))
+    }
+  }
+}
+
+fn random_leg(edit rng: random.Rng) -> Leg {
+  Leg { right: rng.below(3) - 1, up: rng.below(3) - 1, steps: rng.below(7) }
+}
+
+fn mm(tenths: Int) -> Text { "{tenths}e-1" }
+
+fn Item.line(self, index: Int) -> Text {
+  (pad, centre) = ("pad p{index} {@net.name}", "{mm(@x)} {mm(@y)}")
+  match @form {
+    :round(radius) => "{pad} round {centre} {mm(2 * radius)}"
+    :rect(width, height) => "{pad} rect {centre} {mm(2 * width)} {mm(2 * height)}"
+    :oval(width, height) => "{pad} oval {centre} {mm(2 * width)} {mm(2 * height)}"
+    :trace(radius, first, more) => {
+      var line = "trace {@net.name} {mm(2 * radius)} {centre}", x: Int = @x, y: Int = @y
+      for leg in [first] + more {
+        x += leg.right * leg.steps
+        y += leg.up * leg.steps
+        line += " {mm(x)} {mm(y)}"
+      }
+
+      line
+    }
+  }
+}
 
 pub fn Job.board_text(self) -> Text {
   var text = ""
-  for index, square in @squares {
-    text += "pad p{index} {square.net.name} rect {square.column * 12}e-1 {square.row * 12}e-1 1 1\n"
-  }
-
+  for index, item in @items { text += "{item.line(index)}\n" }
   text
 }
 
+pub fn Job.clearance_text(self) -> Text { mm(@clearance) }
+
+// A pad is known by its position among the items.
+fn Job.pads(self) -> List<Int> {
+  List
+    .filled_by(@items.size, index => Int(index))
+    .filter(index => @items[index].form is not :trace(_, _, _))
+}
+
+pub fn Job.pads_of(self, net: Name) -> List<Int> { @pads().filter(pad => @items[pad].net == net) }
+
 fn Job.log(self) -> List<(Int, Int)> {
-  if @squares.is_empty() { return [] }
+  pads = @pads()
+  if pads.is_empty() { return [] }
   @probes
-    .map(((first, second)) => (Int(first) % @squares.size, Int(second) % @squares.size))
+    .map(((first, second)) => (pads[Int(first) % pads.size], pads[Int(second) % pads.size]))
     .filter(((first, second)) => first != second)
 }
 
@@ -29,31 +110,83 @@ pub fn Job.log_text(self) -> Text {
   @log().map(((first, second)) => "p{first} p{second}\n").join("")
 }
 
-pub fn Job.nets(self) -> List<Name> {
-  Name.all.filter(net => @squares.any(square => square.net == net))
+pub fn Job.nets(self) -> List<Name> { Name.all.filter(net => @items.any(item => item.net == net)) }
+
+// All that's within the radius of an upright box, in twentieths of a millimetre.
+data Blob { x: Int, y: Int, half_width: Int = 0, half_height: Int = 0, radius: Int = 0 }
+
+// A trace is a row of discs. That's exact, since a diagonal comes closest to other copper at a
+// whole number of twentieths.
+fn Item.blobs(self) -> List<Blob> {
+  var x = 2 * @x, y = 2 * @y
+  match @form {
+    :round(radius) => [Blob { x, y, radius: 2 * radius }]
+    :rect(width, height) => [Blob { x, y, half_width: 2 * width, half_height: 2 * height }]
+    :oval(width, height) => {
+      radius = 2 * min(width, height)
+      [Blob { x, y, half_width: 2 * width - radius, half_height: 2 * height - radius, radius }]
+    }
+    :trace(radius, first, more) => {
+      var discs: List<Blob> = [Blob { x, y, radius: 2 * radius }]
+      for leg in [first] + more {
+        for _ in 0..2 * leg.steps {
+          x += leg.right
+          y += leg.up
+          discs.push(Blob { x, y, radius: 2 * radius })
+        }
+      }
+
+      discs
+    }
+  }
 }
 
-pub fn Job.is_short_covered(self, net: Name) -> Bool {
-  measured = @log().map(((first, second)) => (@squares[first].net, @squares[second].net))
-  @squares.filter(own => own.net == net).all(own => @squares.all(other => {
-    is_close = (own.column - other.column).abs() + (own.row - other.row).abs() <= 1
-    other.net == net
-      or not is_close
-      or measured.has((net, other.net))
-      or measured.has((other.net, net))
-  }))
+fn Job.blobs_of(self, net: Name) -> List<Blob> {
+  @items.filter(item => item.net == net).flat_map(item => item.blobs())
 }
+
+pub fn Job.neighbours_of(self, net: Name) -> List<Name> {
+  own = @blobs_of(net)
+  Name.all.filter(
+    other => other != net and @blobs_of(other).any(b => own.any(a => {
+      gap_x = max((a.x - b.x).abs() - a.half_width - b.half_width, 0)
+      gap_y = max((a.y - b.y).abs() - a.half_height - b.half_height, 0)
+      reach = a.radius + b.radius + 2 * @clearance
+      gap_x * gap_x + gap_y * gap_y <= reach * reach
+    }))
+  )
+}
+
+pub fn Job.unmeasured_neighbours_of(self, net: Name) -> List<Name> {
+  measured = @log().map(((first, second)) => (@items[first].net, @items[second].net))
+  @neighbours_of(net)
+    .filter(other => not measured.has((net, other)) and not measured.has((other, net)))
+}
+
+pub fn Job.is_short_covered(self, net: Name) -> Bool { @unmeasured_neighbours_of(net).is_empty() }
 
 pub fn Job.is_open_covered(self, net: Name) -> Bool {
-  start = @squares.find_where(square => square.net == net) else return true
-  log = @log()
-  var reached = Set.of([Int(start)])
-  for _ in @squares {
+  pads = @pads_of(net)
+  log = @log().filter(((first, second)) => pads.has(first) and pads.has(second))
+  var reached = Set.of(pads.first_items(1))
+  for _ in pads {
     for (first, second) in log {
-      if @squares[first].net != net or @squares[second].net != net { continue }
       if reached.has(first) or reached.has(second) { reached.extend([first, second]) }
     }
   }
 
-  reached.size == @squares.count(square => square.net == net)
+  reached.size == pads.size
+}
+
+test "the spread jobs have each kind of coverage, and nets without pads" {
+  var kinds = Set<(Bool, Bool, Bool)>()
+  for seed in 0..40 {
+    job = spread_job(u64(seed))
+    for net in job.nets() {
+      kinds.add((job.is_short_covered(net), job.is_open_covered(net), job.pads_of(net).is_empty()))
+    }
+  }
+
+  // A net without pads is always open-covered.
+  expect kinds.size == 6
 }

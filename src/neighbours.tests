@@ -1,5 +1,6 @@
 import ./board_file { read_board }
 import ./lines { read_length }
+import ./model { Job, Sample, spread_job }
 
 fn pairs(board_text: Str, clearance: Str) -> List<Text> {
   board = read_board(board_text)
@@ -32,3 +33,17 @@ test "a net isn't its own neighbour, or its neighbour's neighbour's" {
 }
 
 test "an empty board has no neighbours" { expect pairs("", "1").is_empty() }
+
+fn expect_agreement(job: Job) {
+  expect pairs(job.board_text(), job.clearance_text())
+    == job.nets().flat_map(net => job.neighbours_of(net).map(other => "{net.name}{other.name}"))
+}
+
+test "the neighbours are those that the model finds" (sample: Sample) {
+  expect_agreement(sample.job())
+}
+
+// Few boards have a gap that a slightly wrong size would change the answer for.
+test "the neighbours agree with the model on many boards" {
+  for seed in 0..500 { expect_agreement(spread_job(u64(seed))) }
+}

@@ -1,18 +1,22 @@
 import ./board_file { read_board }
 import ./coverage { assess }
 import ./lines { read_length }
-import ./model { Job }
+import ./model { Job, Sample }
 import ./probing { read_log, read_route }
 
-fn draw(board_text: Str, log: Str = "", route: Str = "") -> Text {
+fn draw(board_text: Str, log: Str = "", route: Str = "", millimetres: Str = "0.2") -> Text {
   board = read_board(board_text)
-  clearance = read_length(model.clearance)
+  clearance = read_length(millimetres)
   picture(
     board,
     clearance,
     assess(board, clearance, read_log(log, board)),
     read_route(route, board),
   )
+}
+
+fn draw_job(job: Job) -> Text {
+  draw(job.board_text(), job.log_text(), millimetres: job.clearance_text())
 }
 
 // Returns the lines of the SVG that start with the prefix.
@@ -34,8 +38,9 @@ test "copper is drawn to scale, with y pointing up" {
   expect svg.contains(`<line x1="170" y1="510" x2="570" y2="260" stroke-width="20"`)
 }
 
-test "each net has the colour of its coverage in the model" (job: Job) {
-  groups = elements(draw(job.board_text(), job.log_text()), `<g class="net"`)
+test "each net has the colour of its coverage in the model" (sample: Sample) {
+  job = sample.job()
+  groups = elements(draw_job(job), `<g class="net"`)
   expect groups.size == job.nets().size
   for index, net in job.nets() {
     colour = match (job.is_short_covered(net), job.is_open_covered(net)) {
@@ -77,14 +82,15 @@ test "a route of one pad has no hops, and an empty one has no stops" {
   expect not draw(corners).contains(`class="stop"`)
 }
 
-test "the marked nets are those that the model finds short-covered" (job: Job) {
-  svg = draw(job.board_text(), job.log_text())
+test "the marked nets are those that the model finds short-covered" (sample: Sample) {
+  job = sample.job()
+  svg = draw_job(job)
   covered = job.nets().filter(net => job.is_short_covered(net))
   expect elements(svg, `<g class="short-covered"`)
     == covered.map(net => "<g class=\"short-covered\"><title>{net.name} is short-covered</title>")
 
-  // There's a tick on each of their pads, and one in the legend.
-  expect svg.count(`class="tick"`) == job.squares.count(square => covered.has(square.net)) + 1
+  // There's a tick on each of their pads or else on a trace, and one in the legend.
+  expect svg.count(`class="tick"`) == covered.sum(net => max(job.pads_of(net).size, 1)) + 1
 }
 
 test "a tick is inside its pad" {

@@ -1,29 +1,48 @@
 import ./board_file { read_board }
 import ./coverage { assess }
 import ./lines { read_length }
-import ./model { Job }
+import ./model { Job, Name, Sample }
 import ./probing { read_log }
 
 // Returns the lines below the summary, for a route that visits every pad.
-fn details(board_text: Str, log_text: Str) -> List<Text> {
-  board = read_board(board_text)
+fn details(job: Job, log_text: Str) -> List<Text> {
+  board = read_board(job.board_text())
   log = read_log(log_text, board)
-  text =
-    report(board, assess(board, read_length(model.clearance), log), board.pads.by_id.ids(), log)
-  text.lines()[1..].map(line => "{line}")
+  nets = assess(board, read_length(job.clearance_text()), log)
+  report(board, nets, board.pads.by_id.ids(), log).lines()[1..].map(line => "{line}")
 }
 
-test "the printed nets are those that the model finds uncovered" (job: Job) {
+// The lines that the report has for a net whose only unmeasured neighbours are these.
+fn short_lines(job: Job, net: Name, others: [Name]) -> List<Text> {
+  advice = others.map(other => match (job.pads_of(net).first(), job.pads_of(other).first()) {
+    (some(own), some(theirs)) => "  short to {other.name}: measure p{own} p{theirs}"
+    (none, _) => "  short to {other.name}: {net.name} has no pad to probe"
+    (_, none) => "  short to {other.name}: {other.name} has no pad to probe"
+  })
+
+  ["{net.name}"] + advice
+}
+
+test "the printed nets and shorts are those that the model finds uncovered" (sample: Sample) {
+  job = sample.job()
   uncovered = job.nets().filter(net => not (job.is_short_covered(net) and job.is_open_covered(net)))
-  expect details(job.board_text(), job.log_text()).filter(line => not line.starts_with(" "))
-    == uncovered.map(net => "{net.name}")
+  expect details(job, job.log_text()).filter(line => not line.starts_with("  open: "))
+    == uncovered.flat_map(net => short_lines(job, net, job.unmeasured_neighbours_of(net)))
 }
 
-test "making the printed measurements is enough" (job: Job) {
+test "making the printed measurements leaves only shorts that can't be probed" (sample: Sample) {
+  job = sample.job()
   var log = job.log_text()
-  for line in details(job.board_text(), job.log_text()) {
+  for line in details(job, job.log_text()) {
     if line.cut_text("measure ").1 is some(pads) { log += "{pads}\n" }
   }
 
-  expect details(job.board_text(), log).is_empty()
+  var left = List<Text>()
+  for net in job.nets() {
+    others = job.neighbours_of(net)
+      .filter(other => job.pads_of(net).is_empty() or job.pads_of(other).is_empty())
+    if not others.is_empty() { left.append(short_lines(job, net, others)) }
+  }
+
+  expect details(job, log) == left
 }
