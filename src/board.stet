@@ -28,11 +28,40 @@ pub type Board {
     if @traces.has(trace) { @net_traces.owner_of(trace) is not none }
   }
 
-pub fn Board.new() -> Board { Board {} }
+  // A pad or a net is found by the name that it shows, and by no other.
+  claim every name: Text {
+    every pad: PadId {
+      (@pads.find(name) == pad) == (@pads.get(pad) is some(found) and found.name == name)
+    }
+  }
+  claim every name: Text {
+    every net: NetId {
+      (@nets.find(name) == net) == (@nets.get(net) is some(found) and found.name == name)
+    }
+  }
+
+  // Every net has some copper to draw and to mark.
+  claim every net: NetId {
+    if @nets.has(net) {
+      @net_pads.members_of(net).size + @net_traces.members_of(net).size > 0
+    }
+  }
+
+pub fn Board.new() -> Board {
+  claim every piece: Piece { not result.has_piece(piece) }
+
+  Board {}
+}
 
 // Returns false if the board already has a pad with this name, even on the same net.
 pub fn Board.add_pad(edit self, name: Str, net_name: Str, shape: Shape) -> Bool {
   claim result == ((old @pads).find(name) is none)
+
+  claim if not result { identical(self, old self) }
+
+  // The new pad has the name, the net and the shape that were given, and is the only new copper.
+  claim if result { @has_pad(name, net_name, shape) }
+  claim if result { @has_grown_by(old self, net_name, shape) }
 
   // No pad is ever moved to another net.
   claim every pad: PadId {
@@ -46,6 +75,9 @@ pub fn Board.add_pad(edit self, name: Str, net_name: Str, shape: Shape) -> Bool 
 }
 
 pub fn Board.add_trace(edit self, net_name: Str, stroke: Stroke) {
+  claim @has_grown_by(old self, net_name, :stroke(stroke))
+  claim identical(@pads, old @pads) and identical(@net_pads, old @net_pads)
+
   net = @nets.find_or_add_by(net_name, _ => Net { name: net_name })
   @net_traces.put(net, @traces.add(stroke))
 }
@@ -74,6 +106,28 @@ pub spec fn Board.has_piece(self, piece: Piece) -> Bool {
       @net_traces.owner_of(trace) == piece.net
         and piece.shape is :stroke(stroke)
         and @traces.get(trace) == stroke
+    })
+}
+
+pub spec fn Board.has_pad(self, name: Str, net_name: Str, shape: Shape) -> Bool {
+  @pads.find(name) is some(pad)
+    and @nets.find(net_name) is some(net)
+    and @net_pads.owner_of(pad) == net
+    and @pads.get(pad) is some(found)
+    and found.shape == shape
+}
+
+// The board has the copper and the names that it had, and one more piece on the named net.
+pub spec fn Board.has_grown_by(self, before: Board, net_name: Str, shape: Shape) -> Bool {
+  @nets.find(net_name) is some(net)
+    and (every piece: Piece {
+      @has_piece(piece) == (before.has_piece(piece) or (piece.net == net and piece.shape == shape))
+    })
+    and (every id: NetId {
+      if before.nets.has(id) { @nets.get(id) == before.nets.get(id) }
+    })
+    and (every id: PadId {
+      if before.pads.has(id) { @pads.get(id) == before.pads.get(id) }
     })
 }
 
