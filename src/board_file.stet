@@ -9,6 +9,7 @@ import ./lines { Problem, read_length, read_offset }
 pub fn read_board(text: Str) -> Board {
   var board = Board.new()
   lines.each_line(text, words => match words {
+    [] => {}
     ["pad", name, net, _, _, _, _, ..] => {
       if not board.add_pad(name, net, read_pad_shape(words[3..])) {
         fail Problem { message: "there is already a pad {name}" }

@@ -5,15 +5,33 @@ import ./geometry { Length, max_length, units_per_mm }
 pub data Problem { message: Text }
 pub data BadLine { number: Int, message: Text }
 
-// Passes `handle` the words of each line that has any. Only a word that starts with # begins a
-// comment, since a net may have a name such as RESET#.
+// A line's words, up to the first that starts with #.
+spec fn words_in(line: Str) -> [Str] {
+  words = line.words().list()
+  words[..words.find_where(word => word.starts_with("#")) else words.size]
+}
+
+// The words of each of a file's lines.
+pub spec fn rows_in(text: Str) -> [List<Str>] {
+  text.trim_prefix("\u{feff}").lines().map(line => words_in(line))
+}
+
+// Passes `handle` the words of each line, even if it has none.
 pub fn each_line(text: Str, handle: fn([Str]) fails Problem) fails BadLine {
   for index, line in text.trim_prefix("\u{feff}").lines() {
-    all_words = line.words().list()
-    words = all_words[..all_words.find_where(word => word.starts_with("#")) else all_words.size]
-    if words.is_empty() { continue }
+    words = words_of(line)
+    prove words == rows_in(text)[index]
     handle(words) catch problem { fail BadLine { number: index + 1, message: problem.message } }
   }
+}
+
+// Only a word that starts with # begins a comment, since a net may have a name such as RESET#.
+fn words_of(line: Str) -> List<Str> {
+  claim result == words_in(line)
+
+  var words = line.words().list()
+  if words.find_where(word => word.starts_with("#")) is some(comment) { words.truncate(comment) }
+  words
 }
 
 type Millimetres = Decimal(6)
