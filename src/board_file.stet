@@ -2,13 +2,75 @@
 //
 //     pad R1.1 VCC rect 10 5 1.2 0.8
 //     trace VCC 0.25 10 5 14 5 16 7
-import ./board { Board }
+import ./board { Board, Piece }
 import ./geometry { Length, Point, Rectangle, Segment, Shape, Stroke }
-import ./lines { Problem, read_length, read_offset }
+import ./lines { Problem, read_length, read_offset, lines_of, words_of }
+
+// The row gives the named net a piece of copper with this shape.
+spec fn gives(row: [Str], net: Str, shape: Shape) -> Bool {
+  match row {
+    ["pad", _, named, _, ..] =>
+      named == net and read_pad_shape(row[3..]) returns given and given == shape
+    ["trace", named, width, _, _, _, _, ..] => named == net
+      and shape is :stroke(stroke)
+      and read_strokes(width, row[3..]) returns strokes
+      and strokes.has(stroke)
+    else => false
+  }
+}
+
+spec fn has_copper(board: Board, net_name: Str, shape: Shape) -> Bool {
+  board.nets.find(net_name) is some(net) and board.has_piece(Piece { net, shape })
+}
+
+// If the row is a pad's, the board has a pad with its name, net and shape.
+spec fn has_pad_of(board: Board, row: [Str]) -> Bool {
+  if row is ["pad", name, net, _, ..] {
+    read_pad_shape(row[3..]) returns shape and board.has_pad(name, net, shape)
+  }
+}
+
+spec fn matches_lines(board: Board, file_lines: [Str]) -> Bool {
+  (every line in file_lines { has_pad_of(board, words_of(line)) }) and every net: Text {
+    every shape: Shape {
+      has_copper(board, net, shape) == any line in file_lines { gives(words_of(line), net, shape) }
+    }
+  }
+}
 
 pub fn read_board(text: Str) -> Board {
+  // Each net has just the copper that the file gives it, and each pad has its line's name and net.
+  // - Turning a line's numbers into shapes is only tested.
+  claim if succeeds { matches_lines(result, lines_of(text)) }
+
   var board = Board.new()
-  lines.each_line(text, words => match words {
+  spec var done = 0
+  lines.each_line(text, words => {
+    invariant 0 <= done <= lines_of(text).size
+    invariant matches_lines(board, lines_of(text)[..done])
+
+    prove done < lines_of(text).size and words == words_of(lines_of(text)[done])
+    add_row(edit board, words)
+    spec done += 1
+  })
+
+  prove done == lines_of(text).size
+  board
+}
+
+fn add_row(edit board: Board, words: [Str]) {
+  claim if succeeds { has_pad_of(board, words) }
+  claim if succeeds { keeps_pads(board, old board) }
+  claim if succeeds {
+    every net: Text {
+      every shape: Shape {
+        has_copper(board, net, shape)
+          == (has_copper(old board, net, shape) or gives(words, net, shape))
+      }
+    }
+  }
+
+  match words {
     [] => {}
     ["pad", name, net, _, _, _, _, ..] => {
       if not board.add_pad(name, net, read_pad_shape(words[3..])) {
@@ -16,14 +78,46 @@ pub fn read_board(text: Str) -> Board {
       }
     }
     ["pad", ..] => fail Problem { message: "expected pad NAME NET SHAPE X Y SIZE..." }
-    ["trace", net, width, _, _, _, _, ..] => {
-      for stroke in read_strokes(width, words[3..]) { board.add_trace(net, stroke) }
-    }
+    ["trace", net, width, _, _, _, _, ..] =>
+      add_strokes(edit board, net, read_strokes(width, words[3..]))
     ["trace", ..] => fail Problem { message: "expected trace NET WIDTH X Y X Y..." }
     else => fail Problem { message: "expected pad or trace, but found {words[0]}" }
-  })
+  }
+}
 
-  board
+fn add_strokes(edit board: Board, net_name: Str, strokes: [Stroke]) {
+  claim has_grown_by_strokes(board, old board, net_name, strokes)
+
+  for index, stroke in strokes {
+    invariant has_grown_by_strokes(board, old board, net_name, strokes[..index])
+
+    board.add_trace(net_name, stroke)
+  }
+}
+
+spec fn has_grown_by_strokes(
+  board: Board,
+  before: Board,
+  net_name: Str,
+  strokes: [Stroke],
+) -> Bool {
+  keeps_pads(board, before) and every net: Text {
+    every shape: Shape {
+      has_copper(board, net, shape)
+        == (has_copper(before, net, shape)
+          or (net == net_name and shape is :stroke(stroke) and strokes.has(stroke)))
+    }
+  }
+}
+
+spec fn keeps_pads(board: Board, before: Board) -> Bool {
+  every name: Text {
+    every net: Text {
+      every shape: Shape {
+        if before.has_pad(name, net, shape) { board.has_pad(name, net, shape) }
+      }
+    }
+  }
 }
 
 fn read_pad_shape(words: [Str]) -> Shape {

@@ -12,21 +12,21 @@ spec fn words_in(line: Str) -> [Str] {
 }
 
 // The words of each of a file's lines.
-pub spec fn rows_in(text: Str) -> [List<Str>] {
-  text.trim_prefix("\u{feff}").lines().map(line => words_in(line))
-}
+pub spec fn rows_in(text: Str) -> [List<Str>] { lines_of(text).map(line => words_in(line)) }
 
 // Passes `handle` the words of each line, even if it has none.
 pub fn each_line(text: Str, handle: fn([Str]) fails Problem) fails BadLine {
-  for index, line in text.trim_prefix("\u{feff}").lines() {
-    words = words_of(line)
-    prove words == rows_in(text)[index]
-    handle(words) catch problem { fail BadLine { number: index + 1, message: problem.message } }
+  for index, line in lines_of(text) {
+    handle(words_of(line)) catch problem {
+      fail BadLine { number: index + 1, message: problem.message }
+    }
   }
 }
 
+pub fn lines_of(text: Str) -> List<Str> { text.trim_prefix("\u{feff}").lines() }
+
 // Only a word that starts with # begins a comment, since a net may have a name such as RESET#.
-fn words_of(line: Str) -> List<Str> {
+pub fn words_of(line: Str) -> List<Str> {
   claim result == words_in(line)
 
   var words = line.words().list()
