@@ -1,7 +1,7 @@
 // Works out how well the log covers each net, for shorts and for opens.
-import graph { UnionFind }
 import ./board { Board, NetId, PadId }
 import ./geometry { Length }
+import ./islands { are_joined, are_leaders, island_leaders }
 import ./neighbours { Neighbours, are_neighbours, find_neighbours }
 import ./probing { Measurement }
 
@@ -25,6 +25,24 @@ pub spec fn was_measured(board: Board, log: [Measurement], a: NetId, b: NetId) -
     second = board.net_pads.owner_of(entry.second)
     (first == a and second == b) or (first == b and second == a)
   }
+}
+
+// Measurements join every two of the net's pads, directly or in a chain.
+pub spec fn is_all_joined(board: Board, log: [Measurement], net: NetId) -> Bool {
+  every a in board.net_pads.members_of(net) {
+    every b in board.net_pads.members_of(net) { are_joined(board, log, a, b) }
+  }
+}
+
+// Each of the net's pads is joined to one of the islands, and no two of those are joined.
+pub spec fn are_islands(board: Board, log: [Measurement], net: NetId, islands: [PadId]) -> Bool {
+  (every island in islands { board.net_pads.owner_of(island) == net })
+    and (every pad in board.net_pads.members_of(net) {
+      any island in islands { are_joined(board, log, island, pad) }
+    })
+    and every j in 0..islands.size {
+      every i in 0..j { not are_joined(board, log, islands[i], islands[j]) }
+    }
 }
 
 // Returns each net's coverage, in the order of their names.
@@ -56,6 +74,13 @@ pub fn assess(board: Board, clearance: Length, log: [Measurement]) -> List<Cover
     }
   }
 
+  // A net is open-covered exactly when measurements join all of its pads.
+  claim every coverage in result {
+    coverage.is_open_covered() == is_all_joined(board, log, coverage.net)
+  }
+
+  claim every coverage in result { are_islands(board, log, coverage.net, coverage.islands) }
+
   neighbours = find_neighbours(board, clearance)
   measured = measured_pairs(board, log)
   leaders = island_leaders(board, log)
@@ -63,8 +88,37 @@ pub fn assess(board: Board, clearance: Length, log: [Measurement]) -> List<Cover
   nets.map(net => Coverage {
     net,
     unmeasured_neighbours: unmeasured_neighbours(net, neighbours, measured),
-    islands: board.net_pads.members_of(net).filter(pad => leaders.has(pad)),
+    islands: islands_of(board, net, leaders),
   })
+}
+
+fn islands_of(board: Board, net: NetId, leaders: Set<PadId>) -> List<PadId> {
+  claim every log: List<Measurement> {
+    if are_leaders(board, log, leaders) {
+      are_islands(board, log, net, result) and (result.size <= 1) == is_all_joined(board, log, net)
+    }
+  }
+
+  own = board.net_pads.members_of(net).filter(pad => leaders.has(pad))
+  prove every pad in board.net_pads.members_of(net) {
+    board.pads.has(pad) and board.net_pads.owner_of(pad) == net
+  }
+
+  prove every pad: PadId {
+    if leaders.has(pad) and board.net_pads.owner_of(pad) == net { own.has(pad) }
+  }
+
+  prove every log: List<Measurement> {
+    every pad in board.net_pads.members_of(net) {
+      every leader: PadId {
+        if leaders.has(leader) and are_joined(board, log, leader, pad) { own.has(leader) }
+      }
+    }
+  } by {
+    islands.joined_pads_share_a_net(board, log, leader, pad)
+  }
+
+  own
 }
 
 fn unmeasured_neighbours(net: NetId, neighbours: Neighbours, measured: NetPairs) -> List<NetId> {
@@ -92,18 +146,4 @@ fn measured_pairs(board: Board, log: [Measurement]) -> NetPairs {
   }
 
   pairs
-}
-
-// Returns one pad from each group that's joined by measurements within a net. A measurement between
-// two nets joins nothing, since it expects them to be apart.
-fn island_leaders(board: Board, log: [Measurement]) -> Set<PadId> {
-  pads = board.pads.by_id
-  var islands = UnionFind.new()
-  for entry in log {
-    if board.net_of(entry.first) == board.net_of(entry.second) {
-      _ = islands.union(pads.position_of(entry.first), pads.position_of(entry.second))
-    }
-  }
-
-  Set.of(pads.ids().filter(pad => islands.find(pads.position_of(pad)) == pads.position_of(pad)))
 }
