@@ -204,3 +204,17 @@ proof fn joined_pads_share_a_root(
     }
   }
 }
+
+pub proof fn stay_joined(
+  board: Board,
+  log: [Measurement],
+  longer: [Measurement],
+  a: PadId,
+  b: PadId,
+) {
+  require every entry in log { longer.has(entry) }
+  claim if are_joined(board, log, a, b) { are_joined(board, longer, a, b) }
+  prove every chain: Chain {
+    if chain.joins(board, log, a, b) { chain.joins(board, longer, a, b) }
+  }
+}

@@ -2,30 +2,51 @@
 import printf
 import ./board { Board, NetId, PadId }
 import ./coverage { Coverage }
+import ./needs { Need, Short, needs }
 import ./probing { Measurement }
 
 pub fn report(board: Board, nets: [Coverage], route: [PadId], log: [Measurement]) -> Text {
-  incomplete = nets.filter(net => not net.is_complete())
-  var lines: List<Text> = [summary(incomplete.size, nets.size)]
-  for coverage in incomplete {
-    lines.push(board.nets.at(coverage.net).name)
-    for other in board.in_name_order(coverage.unmeasured_neighbours) {
-      lines.push(
-        "  short to {board.nets.at(other).name}: {short_advice(board, coverage.net, other)}"
-      )
-    }
+  report_lines(board, nets, route, log)
+    .map(line => "{printf.replace_control_chars(line)}\n")
+    .join("")
+}
 
-    for index in 1..coverage.islands.size {
-      lines.push("  open: {measure(board, coverage.islands[0], coverage.islands[index])}")
-    }
-  }
+fn report_lines(board: Board, nets: [Coverage], route: [PadId], log: [Measurement]) -> List<Text> {
+  // Below the summary are the lines of each net that needs a measurement, and at most one more.
+  claim needs(board, nets).flat_map(need => need_lines(board, need)).is_prefix_of(result[1..])
+  claim result.size <= 2 + needs(board, nets).flat_map(need => need_lines(board, need)).size
+
+  all_needs = needs(board, nets)
+  var lines: List<Text> = [summary(all_needs.size, nets.size)]
+  lines.append(all_needs.flat_map(need => need_lines(board, need)))
 
   strays = pads_off_route(route, log).map(pad => board.pads.at(pad).name)
   if not strays.is_empty() {
     lines.push("Warning: the log has pads that the route never visits: {strays.join(" ")}")
   }
 
-  lines.map(line => "{printf.replace_control_chars(line)}\n").join("")
+  lines
+}
+
+fn need_lines(board: Board, need: Need) -> List<Text> {
+  claim result.size == 1 + need.shorts.size + need.opens.size
+  claim result[0] == board.nets.at(need.net).name
+  claim every at, short in need.shorts {
+    if short.measurement is some(entry) { result[1 + at].ends_with(measure(board, entry)) }
+  }
+
+  claim every at, open in need.opens {
+    result[1 + need.shorts.size + at].ends_with(measure(board, open))
+  }
+
+  var lines: List<Text> = [board.nets.at(need.net).name]
+  lines.append(
+    need.shorts.map(
+      short => "  short to {board.nets.at(short.other).name}: {short_advice(board, need.net, short)}"
+    )
+  )
+  lines.append(need.opens.map(open => "  open: {measure(board, open)}"))
+  lines
 }
 
 fn summary(incomplete: Size, total: Size) -> Text {
@@ -35,16 +56,14 @@ fn summary(incomplete: Size, total: Size) -> Text {
   "{incomplete.with_commas()} of {total.with_noun("net", "nets")} still {verb} a measurement:"
 }
 
-fn short_advice(board: Board, net: NetId, other: NetId) -> Text {
-  own_pad = board.net_pads.members_of(net).first() else return no_pad(board, net)
-  other_pad = board.net_pads.members_of(other).first() else return no_pad(board, other)
-  measure(board, own_pad, other_pad)
+fn short_advice(board: Board, net: NetId, short: Short) -> Text {
+  if short.measurement is some(entry) { return measure(board, entry) }
+  bare = if board.net_pads.members_of(net).is_empty() { net } else { short.other }
+  "{board.nets.at(bare).name} has no pad to probe"
 }
 
-fn no_pad(board: Board, net: NetId) -> Text { "{board.nets.at(net).name} has no pad to probe" }
-
-fn measure(board: Board, first: PadId, second: PadId) -> Text {
-  "measure {board.pads.at(first).name} {board.pads.at(second).name}"
+fn measure(board: Board, entry: Measurement) -> Text {
+  "measure {board.pads.at(entry.first).name} {board.pads.at(entry.second).name}"
 }
 
 fn pads_off_route(route: [PadId], log: [Measurement]) -> List<PadId> {
