@@ -7,6 +7,7 @@ pub data Pad { name: Text, shape: Shape }
 
 pub type NetId = Id<Net>
 pub type PadId = Id<Pad>
+pub type TraceId = Id<Stroke>
 
 pub type Board {
   pub readonly nets: NamedIdMap<Text, Net> = NamedIdMap.new(),
@@ -24,7 +25,7 @@ pub type Board {
 
   // So does every trace.
   claim @net_traces.joins(@nets.by_id, @traces)
-  claim every trace: Id<Stroke> {
+  claim every trace: TraceId {
     if @traces.has(trace) { @net_traces.owner_of(trace) is not none }
   }
 
@@ -102,7 +103,7 @@ pub spec fn Board.has_piece(self, piece: Piece) -> Bool {
       and @pads.get(pad) is some(found)
       and found.shape == piece.shape
   })
-    or (any trace: Id<Stroke> {
+    or (any trace: TraceId {
       @net_traces.owner_of(trace) == piece.net
         and piece.shape is :stroke(stroke)
         and @traces.get(trace) == stroke

@@ -1,6 +1,6 @@
 // What's drawn over the copper. It's all sized by the pads, so that it doesn't bury a dense board.
 import markup
-import ./board { Board, PadId }
+import ./board { Board, NetId, PadId, TraceId }
 import ./coverage { Coverage }
 import ./palette { css, route_colour }
 import ./view { Frame, Spot, View, px }
@@ -48,22 +48,72 @@ fn hop(from: Spot, to: Spot, colour: Str, width: F64) -> Html {
     """
 }
 
-// Marks each pad of a short-covered net with a tick, or its first trace if it has no pads.
-pub fn marks(board: Board, view: View, coverage: Coverage) -> Html {
-  if not coverage.is_short_covered() { return "" }
+// The copper that a tick is drawn on.
+pub type Ticked = pad(PadId) | trace(TraceId)
 
-  var ticks =
-    board.net_pads.members_of(coverage.net).map(pad => corner_tick(pad_frame(board, view, pad)))
-  if ticks.is_empty() and board.net_traces.members_of(coverage.net).first() is some(trace) {
-    stroke = board.traces.at(trace)
-    ticks.push(tick(view.spot(stroke.line.from), min(view.pixels(2 * stroke.radius), 9.0)))
+pub spec fn Ticked.is_on(self, board: Board, net: NetId) -> Bool {
+  match self {
+    :pad(pad) => board.net_pads.owner_of(pad) == net
+    :trace(trace) => board.net_traces.owner_of(trace) == net
+  }
+}
+
+// One net's ticks.
+data Mark { net: NetId, targets: List<Ticked> }
+
+// The net has a tick, and one on each of its pads, and none is on another net's copper.
+spec fn Mark.is_right(self, board: Board) -> Bool {
+  (@targets.size > 0 or not board.nets.has(@net))
+    and (every pad in board.net_pads.members_of(@net) { @targets.has(:pad(pad)) })
+    and every target in @targets { target.is_on(board, @net) }
+}
+
+// Marks each pad of a short-covered net with a tick, or its first trace if it has no pads.
+fn choose_marks(board: Board, nets: [Coverage]) -> List<Mark> {
+  // The marked nets are the short-covered ones, and no others.
+  claim result.map(mark => mark.net)
+    == nets.filter(net => net.is_short_covered()).map(net => net.net)
+  claim every mark in result { mark.is_right(board) }
+
+  nets.filter(net => net.is_short_covered()).map(net => mark_of(board, net.net))
+}
+
+fn mark_of(board: Board, net: NetId) -> Mark {
+  claim result.net == net and result.is_right(board)
+
+  pads = board.net_pads.members_of(net)
+  if not pads.is_empty() {
+    return Mark { net, targets: pads.map(pad => Ticked.pad(pad)) }
   }
 
+  Mark {
+    net,
+    targets: board.net_traces.members_of(net).first_items(1).map(trace => Ticked.trace(trace)),
+  }
+}
+
+pub fn marks(board: Board, view: View, nets: [Coverage]) -> List<Html> {
+  claim result.size == nets.count(net => net.is_short_covered())
+
+  choose_marks(board, nets).map(mark => draw_mark(board, view, mark))
+}
+
+fn draw_mark(board: Board, view: View, mark: Mark) -> Html {
   """
-    <g class="short-covered"><title>{board.nets.at(coverage.net).name} is short-covered</title>
-    {ticks}</g>
+    <g class="short-covered"><title>{board.nets.at(mark.net).name} is short-covered</title>
+    {mark.targets.map(target => tick_on(board, view, target))}</g>
 
     """
+}
+
+pub fn tick_on(board: Board, view: View, target: Ticked) -> Html {
+  match target {
+    :pad(pad) => corner_tick(pad_frame(board, view, pad))
+    :trace(trace) => {
+      stroke = board.traces.at(trace)
+      tick(view.spot(stroke.line.from), min(view.pixels(2 * stroke.radius), 9.0))
+    }
+  }
 }
 
 // The tick stays inside the frame, so that it can't be taken for the next pad's.

@@ -15,6 +15,9 @@ pub table Grade | hex: u32 | title: Str {
 }
 
 pub fn grade(coverage: Coverage) -> Grade {
+  claim (result is :both | :shorts_only) == coverage.is_short_covered()
+  claim (result is :both | :opens_only) == coverage.is_open_covered()
+
   match (coverage.is_short_covered(), coverage.is_open_covered()) {
     (true, true) => :both
     (true, false) => :shorts_only

@@ -11,6 +11,13 @@ import ./lines
 const board_top = 120.0
 
 pub fn picture(board: Board, clearance: Length, nets: [Coverage], route: [PadId]) -> Text {
+  // A tick is only drawn on a short-covered net's copper, apart from the one in the heading.
+  claim before overlay.tick_on(_, _, target) {
+    any net in nets { net.is_short_covered() and target.is_on(board, net.net) }
+  }
+
+  claim never uses overlay.tick except [overlay.tick_on, heading]
+
   view = View.new(board, board_top)
   (width, height) = (px(page_width), px(view.top + view.height() + margin))
   svg: Html = """
@@ -19,7 +26,7 @@ pub fn picture(board: Board, clearance: Length, nets: [Coverage], route: [PadId]
     {heading(clearance, nets)}
     <rect x="{px(margin)}" y="{px(view.top)}" width="{px(page_width - 2.0 * margin)}" height="{px(view.height())}" rx="12" fill="{css(palette.laminate)}"/>
     {nets.map(net => copper(board, view, net))}{overlay.route(board, view, route)}
-    {nets.map(net => overlay.label(board, view, net))}{nets.map(net => overlay.marks(board, view, net))}</svg>
+    {nets.map(net => overlay.label(board, view, net))}{overlay.marks(board, view, nets)}</svg>
 
     """
   svg.xml()
