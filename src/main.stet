@@ -60,7 +60,44 @@ fn save_picture(options: Options, svg: Str) {
   }
 }
 
+fn print_report(text: Str) {
+  claim if succeeds { io.printed() == text }
+
+  io.with_stdout(add => add(text)) catch e {
+    fail Failure { trouble: :output_lost, message: "the report is incomplete: {e.text()}" }
+  }
+}
+
 fn run(options: Options) {
+  // The picture and the report show the assessment of the board and the log that were read.
+  claim before assess(board, _, log) {
+    (last read_board returned read_in and identical(read_in, board))
+      and last read_log(_, _) returned entries
+      and entries == log
+  }
+
+  claim before picture(_, _, nets, route) {
+    (last assess returned found and identical(found, nets))
+      and last read_route returned stops
+      and stops == route
+  }
+
+  claim before report(_, nets, _, _) { last assess returned found and identical(found, nets) }
+
+  // The clearance is the one that was asked for.
+  claim before assess(_, clearance, _) {
+    lines.read_length(options.clearance) returns given and given == clearance
+  }
+
+  // It only succeeds once it has saved that picture and printed that report.
+  claim if succeeds {
+    any picture(_, _, _, _) returned svg { save_picture(svg: svg) returned _ }
+  }
+
+  claim if succeeds {
+    any report(_, _, _, _) returned text { print_report(text: text) returned _ }
+  }
+
   clearance = lines.read_length(options.clearance) catch problem {
     fail Failure { trouble: :bad_argument, message: "--clearance: {problem.message}" }
   }
@@ -71,9 +108,7 @@ fn run(options: Options) {
   nets = assess(board, clearance, log)
 
   save_picture(options, picture(board, clearance, nets, route))
-  io.with_stdout(add => add(report(board, nets, route, log))) catch e {
-    fail Failure { trouble: :output_lost, message: "the report is incomplete: {e.text()}" }
-  }
+  print_report(report(board, nets, route, log))
 }
 
 fn main() -> u8 {
