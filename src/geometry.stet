@@ -2,6 +2,7 @@
 //
 // All arithmetic is exact, so rounding never decides whether two nets are neighbours. The unit is
 // half a nanometre, so that half of any size with six decimals of a millimetre is a whole number.
+part geometry/spots, geometry/segments
 
 pub const units_per_mm = 2_000_000
 
@@ -112,10 +113,10 @@ fn Segment.reaches(self, point: Point, reach: Reach) -> Bool {
   if along <= 0 { return distance_squared(@from, point) <= square(reach) }
   if along >= length_squared { return distance_squared(@to, point) <= square(reach) }
 
-  // The point is beside the segment, at a distance of cross / length. Rounding the square of that
-  // up doesn't change how it compares with a whole number. One that overflows is out of any reach.
-  cross = @cross(point)
-  cross.mul_div(cross, length_squared, :up) is some(gap_squared) and gap_squared <= square(reach)
+  // The point is beside the segment, along / length from its start, so Pythagoras gives the gap.
+  // Rounding that side's square down doesn't change how it compares with a whole number.
+  side_squared = along.mul_div(along, length_squared, :floor) else never
+  distance_squared(@from, point) - side_squared <= square(reach)
 }
 
 fn Segment.dot(self, point: Point) -> i128 {
