@@ -2,7 +2,7 @@
 //
 // All arithmetic is exact, so rounding never decides whether two nets are neighbours. The unit is
 // half a nanometre, so that half of any size with six decimals of a millimetre is a whole number.
-part geometry/spots, geometry/segments
+part geometry/spots, geometry/segments, geometry/rectangles, geometry/shapes
 
 pub const units_per_mm = 2_000_000
 
@@ -50,6 +50,33 @@ pub fn Bounds.is_near(self, other: Bounds, clearance: Length) -> Bool {
     and @left <= other.right + clearance
     and other.bottom <= @top + clearance
     and @bottom <= other.top + clearance
+}
+
+// The spot is copper. This and `comes_within` say what the shapes mean, with none of the formulas
+// below.
+pub spec fn Shape.covers(self, spot: Spot, scale: Int) -> Bool {
+  match self {
+    :rectangle(rectangle) => rectangle.holds(spot, scale)
+    :stroke(Stroke { line, radius }) => any step: Step {
+      0 <= step.count <= scale and are_close(spot, line.spot_at(step.count, scale), scale * radius)
+    }
+  }
+}
+
+pub spec data Step { count: Int }
+pub spec data SpotPair { first: Spot, second: Spot, scale: Int }
+
+// Some point of one shape's copper is at most the clearance from some point of the other's.
+pub spec fn comes_within(a: Shape, b: Shape, clearance: Length) -> Bool {
+  opaque
+  any pair: SpotPair { pair.spans(a, b, clearance) }
+}
+
+spec fn SpotPair.spans(self, a: Shape, b: Shape, clearance: Length) -> Bool {
+  @scale > 0
+    and a.covers(@first, @scale)
+    and b.covers(@second, @scale)
+    and are_close(@first, @second, @scale * clearance)
 }
 
 // Returns true if the gap between the shapes' edges is at most the clearance, or they overlap.

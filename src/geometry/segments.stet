@@ -199,7 +199,7 @@ proof fn lines_meet_at_crossing(a: Segment, b: Segment) {
 
 // Two spots stay close as they move toward where the lines cross. Either they get there, and the
 // segments cross, or one of them first comes to an end of its segment.
-pub proof fn close_segments_are_within(a: Segment, b: Segment, reach: Reach, start: Steps) {
+proof fn close_segments_are_within(a: Segment, b: Segment, reach: Reach, start: Steps) {
   require start.is_inside(), start.is_close(a, b, reach)
   claim a.is_within(b, reach)
 

@@ -19,6 +19,10 @@ spec fn Segment.spot_at(self, step: Int, scale: Int) -> Spot {
   }
 }
 
+spec fn Rectangle.holds(self, spot: Spot, scale: Int) -> Bool {
+  scale * @low.x <= spot.x <= scale * @high.x and scale * @low.y <= spot.y <= scale * @high.y
+}
+
 spec fn Spot.times(self, factor: Int) -> Spot { Spot { x: factor * @x, y: factor * @y } }
 spec fn Spot.plus(self, other: Spot) -> Spot { Spot { x: @x + other.x, y: @y + other.y } }
 
@@ -90,4 +94,21 @@ proof fn close_when_enlarged(a: Spot, b: Spot, distance: Int, factor: Int) {
 proof fn cancel_factor(a: Int, b: Int, factor: Int) {
   require factor > 0, factor * a <= factor * b
   claim a <= b
+}
+
+proof fn close_through(a: Spot, b: Spot, c: Spot, first: Int, second: Int) {
+  require are_close(a, b, first), are_close(b, c, second)
+  claim are_close(a, c, first + second)
+
+  lengths_add(a.x - b.x, a.y - b.y, first, b.x - c.x, b.y - c.y, second)
+}
+
+proof fn close_on_each_axis(a: Spot, b: Spot, distance: Int) {
+  require are_close(a, b, distance)
+  claim -distance <= a.x - b.x <= distance and -distance <= a.y - b.y <= distance
+
+  square_is_not_negative(a.x - b.x)
+  square_is_not_negative(a.y - b.y)
+  squares_keep_order(a.x - b.x, distance)
+  squares_keep_order(a.y - b.y, distance)
 }
