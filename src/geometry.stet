@@ -2,7 +2,7 @@
 //
 // All arithmetic is exact, so rounding never decides whether two nets are neighbours. The unit is
 // half a nanometre, so that half of any size with six decimals of a millimetre is a whole number.
-part geometry/spots, geometry/segments, geometry/rectangles, geometry/shapes
+part geometry/spots, geometry/segments, geometry/rectangles, geometry/shapes, geometry/closest
 
 pub const units_per_mm = 2_000_000
 
@@ -96,6 +96,14 @@ pub fn is_within(a: Shape, b: Shape, clearance: Length) -> Bool {
       rectangle.is_within_segment(stroke.line, stroke.radius + clearance)
     (:rectangle(first), :rectangle(second)) => first.is_within(second, clearance)
   }
+}
+
+// No copper within the clearance is missed, and none beyond it is counted.
+pub proof fn is_within_is_exact(a: Shape, b: Shape, clearance: Length) {
+  claim is_within(a, b, clearance) == comes_within(a, b, clearance)
+
+  nothing_close_is_missed(a, b, clearance)
+  nothing_far_is_found(a, b, clearance)
 }
 
 pub proof fn is_within_is_symmetric(a: Shape, b: Shape, clearance: Length) {

@@ -1,7 +1,7 @@
 // Finds the nets whose copper comes within the clearance of each other.
 import idmap { ManyToMany }
 import ./board { Board, Net, NetId, Piece }
-import ./geometry { Length, is_within }
+import ./geometry { Length, Shape, comes_within, is_within }
 
 pub type Neighbours = ManyToMany<Net, Net, ()>
 
@@ -12,7 +12,7 @@ pub spec fn are_neighbours(board: Board, clearance: Length, a: NetId, b: NetId) 
         and first.net == a
         and board.has_piece(second)
         and second.net == b
-        and is_within(first.shape, second.shape, clearance)
+        and comes_within(first.shape, second.shape, clearance)
     }
   }
 }
@@ -24,6 +24,12 @@ pub fn find_neighbours(board: Board, clearance: Length) -> Neighbours {
 
   claim every a: NetId {
     every b: NetId { result.has(a, b) == result.has(b, a) }
+  }
+
+  prove every a: Shape {
+    every b: Shape { is_within(a, b, clearance) == comes_within(a, b, clearance) }
+  } by {
+    geometry.is_within_is_exact(a, b, clearance)
   }
 
   var pieces = board.copper()

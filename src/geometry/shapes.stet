@@ -1,7 +1,7 @@
 // Proves that `is_within` misses no copper that lies within the clearance.
 part of geometry
 
-pub proof fn nothing_close_is_missed(a: Shape, b: Shape, clearance: Length) {
+proof fn nothing_close_is_missed(a: Shape, b: Shape, clearance: Length) {
   claim if comes_within(a, b, clearance) { is_within(a, b, clearance) }
 
   prove every pair: SpotPair {
