@@ -46,6 +46,7 @@ pub fn read_board(text: Str) -> Board {
   var board = Board.new()
   spec var done = 0
   lines.each_line(text, words => {
+    // The board matches the lines that have been read, and these words are the next line's.
     invariant 0 <= done <= lines_of(text).size
     invariant matches_lines(board, lines_of(text)[..done])
 

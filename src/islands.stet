@@ -135,6 +135,7 @@ proof fn union_keeps_roots_joined(
 
   claim roots_are_joined(board, log, after)
 
+  // A pad of either set is joined to one of the other through the new link.
   link_joins(board, log, first, second)
   link_joins(board, log, second, first)
 }
@@ -214,7 +215,4 @@ pub proof fn stay_joined(
 ) {
   require every entry in log { longer.has(entry) }
   claim if are_joined(board, log, a, b) { are_joined(board, longer, a, b) }
-  prove every chain: Chain {
-    if chain.joins(board, log, a, b) { chain.joins(board, longer, a, b) }
-  }
 }

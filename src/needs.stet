@@ -170,7 +170,6 @@ proof fn opens_join_all(
       if at == 0 {
         islands.joined_to_itself(board, longer, first)
       } else {
-        prove longer.has(need.opens[at - 1])
         islands.link_joins(board, longer, first, found.islands[at])
       }
     }
@@ -179,6 +178,7 @@ proof fn opens_join_all(
       are_joined(board, longer, first, pad)
     } by {
       if found.islands.first_where(island => are_joined(board, log, island, pad)) is some(island) {
+        // The pad was joined to its island, which is now joined to the first.
         islands.stay_joined(board, log, longer, island, pad)
         islands.joined_through(board, longer, first, island, pad)
       }

@@ -48,7 +48,6 @@ pub fn read_route(text: Str, board: Board) -> List<PadId> {
     spec done += 1
   })
 
-  prove done == rows_in(text).size
   route
 }
 

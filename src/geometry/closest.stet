@@ -75,9 +75,7 @@ proof fn foot_is_close(dx: Int, dy: Int, x: Int, y: Int, reach: Int, along: Int,
   spec gap_y = along * dy - scale * y
   claim gap_x * gap_x + gap_y * gap_y <= (scale * reach) * (scale * reach)
 
-  prove gap_x == dy * cross and gap_y == -dx * cross
   prove gap_x * gap_x + gap_y * gap_y == cross * cross * scale
-  mul_monotonic(cross * cross, reach * reach * scale, scale)
 }
 
 proof fn close_by_gaps(a: Spot, b: Spot, x: Int, y: Int, distance: Int) {
@@ -123,7 +121,6 @@ proof fn segments_within_are_close(a: Segment, b: Segment, reach: Reach) {
     reached_point_is_close(b, a.to, reach)
   } else {
     lines_meet_at_crossing(a, b)
-    close_to_itself(a.spot_at(at.first, at.scale), at.scale * reach)
   }
 }
 
@@ -153,8 +150,6 @@ proof fn comes_within_both_ways(a: Shape, b: Shape, clearance: Length) {
     if pair.spans(a, b, clearance) {
       SpotPair { first: pair.second, second: pair.first, scale: pair.scale }.spans(b, a, clearance)
     }
-  } by {
-    close_both_ways(pair.first, pair.second, pair.scale * clearance)
   }
 }
 
@@ -179,8 +174,6 @@ proof fn strokes_within_are_close(a: Stroke, b: Stroke, clearance: Length) {
 
   at = close_steps(a.line, b.line, reach)
   segments_within_are_close(a.line, b.line, reach)
-  segment_holds(a.line, Step { count: at.first }, at.scale)
-  segment_holds(b.line, Step { count: at.second }, at.scale)
   close_cores_come_within(:stroke(a), :stroke(b), clearance, at.spots(a.line, b.line))
 }
 
@@ -229,9 +222,6 @@ proof fn side_within_is_close(
   if stroke.line.is_within(side, reach) {
     at = close_steps(stroke.line, side, reach)
     segments_within_are_close(stroke.line, side, reach)
-    segment_holds(stroke.line, Step { count: at.first }, at.scale)
-    stays_between(side.from.x, side.to.x, at.second, at.scale)
-    stays_between(side.from.y, side.to.y, at.second, at.scale)
     prove rectangle.holds(side.spot_at(at.second, at.scale), at.scale)
     close_cores_come_within(
       :stroke(stroke),

@@ -71,12 +71,9 @@ proof fn approach_stays_close(
       forth,
     )
     prove line.spot_at(moved.step, moved.scale) == from.times(back).plus(to.times(forth))
-    prove moved.scale * reach == back * (start.scale * reach) + forth * (goal.scale * reach)
     prove every other in 0..4 {
       moved.slack(rectangle, other)
         == back * start.slack(rectangle, other) + forth * goal.slack(rectangle, other)
-    } by {
-      cases other
     }
   }
 }
@@ -93,7 +90,6 @@ proof fn close_segment_is_within(
   claim rectangle.is_within_segment(line, reach)
 
   goal = Approach { scale: 1, step: 0, spot: line.from.enlarged(1) }
-  close_to_itself(goal.spot, reach)
   approach_stays_close(line, rectangle, reach, start, goal, 0)
   once = goal.clipped(start, rectangle, 0)
   approach_stays_close(line, rectangle, reach, start, once, 1)
@@ -176,8 +172,6 @@ proof fn close_side_is_within(
     })
   } else {
     close_when_enlarged(line.spot_at(at.step, at.scale), at.spot, at.scale * reach, length)
-    prove line.spot_at(at.step * length, at.scale * length)
-      == line.spot_at(at.step, at.scale).times(length)
     close_segments_are_within(line, side, reach, Steps {
       scale: at.scale * length,
       first: at.step * length,

@@ -24,16 +24,10 @@ proof fn reaches_is_exact(line: Segment, point: Point, reach: Reach) {
     reach,
   )
 
-  (dx, dy) = (line.to.x - line.from.x, line.to.y - line.from.y)
   (x, y) = (point.x - line.from.x, point.y - line.from.y)
-  prove line.dot(point) == dx * x + dy * y and line.cross(point) == dx * y - dy * x
-  prove distance_squared(line.from, line.to) == dx * dx + dy * dy
-  prove distance_squared(line.from, point) == x * x + y * y
-  prove distance_squared(line.to, point) == (x - dx) * (x - dx) + (y - dy) * (y - dy)
   (along, length_squared) = (line.dot(point), distance_squared(line.from, line.to))
   if 0 < along < length_squared {
     rounding_down_is_exact(along, length_squared, x * x + y * y - reach * reach)
-    prove (dx * y - dy * x) * (dx * y - dy * x) == (x * x + y * y) * length_squared - along * along
   }
 }
 
@@ -50,11 +44,6 @@ proof fn start_is_nearest(dx: Int, dy: Int, x: Int, y: Int, reach: Int, step: In
       + (scale * y - step * dy) * (scale * y - step * dy)
     <= (scale * reach) * (scale * reach)
   claim x * x + y * y <= reach * reach
-
-  square_is_not_negative(step * dx)
-  square_is_not_negative(step * dy)
-  mul_nonnegative(scale * step, -(dx * x + dy * y))
-  cancel_factor(x * x + y * y, reach * reach, scale * scale)
 }
 
 // No spot of a segment is closer to a point than its whole line is.
@@ -68,11 +57,6 @@ proof fn line_is_nearest(dx: Int, dy: Int, x: Int, y: Int, reach: Int, step: Int
   (gap_x, gap_y) = (scale * x - step * dx, scale * y - step * dy)
   square_is_not_negative(dx * gap_x + dy * gap_y)
   mul_monotonic(gap_x * gap_x + gap_y * gap_y, (scale * reach) * (scale * reach), dx * dx + dy * dy)
-  cancel_factor(
-    (dx * y - dy * x) * (dx * y - dy * x),
-    reach * reach * (dx * dx + dy * dy),
-    scale * scale,
-  )
 }
 
 proof fn close_point_is_reached(line: Segment, point: Point, reach: Reach, step: Int, scale: Int) {
@@ -153,11 +137,8 @@ proof fn clipping_stays_close(
     close_when_blended(p, q, start.scale * reach, back, r, s, goal.scale * reach, forth)
     prove a.spot_at(moved.first, moved.scale) == p.times(back).plus(r.times(forth))
     prove b.spot_at(moved.second, moved.scale) == q.times(back).plus(s.times(forth))
-    prove moved.scale * reach == back * (start.scale * reach) + forth * (goal.scale * reach)
     prove every other in 0..4 {
       moved.slack(other) == back * start.slack(other) + forth * goal.slack(other)
-    } by {
-      cases other
     }
   }
 }
@@ -188,13 +169,6 @@ proof fn lines_meet_at_crossing(a: Segment, b: Segment) {
   claim a.spot_at(at.first, at.scale) == b.spot_at(at.second, at.scale)
   claim (a.separates(b) and b.separates(a))
     == (0 < at.first < at.scale and 0 < at.second < at.scale)
-
-  (a_dx, a_dy, b_dx, b_dy) =
-    (a.to.x - a.from.x, a.to.y - a.from.y, b.to.x - b.from.x, b.to.y - b.from.y)
-  (x, y) = (b.from.x - a.from.x, b.from.y - a.from.y)
-  turn = a_dx * b_dy - a_dy * b_dx
-  prove a.cross(b.from) == y * a_dx - x * a_dy and a.cross(b.to) == a.cross(b.from) + turn
-  prove b.cross(a.from) == x * b_dy - y * b_dx and b.cross(a.to) == b.cross(a.from) - turn
 }
 
 // Two spots stay close as they move toward where the lines cross. Either they get there, and the
@@ -205,7 +179,6 @@ proof fn close_segments_are_within(a: Segment, b: Segment, reach: Reach, start: 
 
   goal = crossing(a, b)
   lines_meet_at_crossing(a, b)
-  close_to_itself(a.spot_at(goal.first, goal.scale), goal.scale * reach)
   clipping_stays_close(a, b, reach, start, goal, 0)
   once = goal.clipped(start, 0)
   clipping_stays_close(a, b, reach, start, once, 1)
@@ -218,6 +191,7 @@ proof fn close_segments_are_within(a: Segment, b: Segment, reach: Reach, start: 
   if stop.is_at_an_end() {
     close_end_is_within(a, b, reach, stop)
   } else {
+    // Nothing was clipped, so the lines cross inside both segments.
     prove a.separates(b) and b.separates(a)
   }
 }

@@ -16,7 +16,6 @@ proof fn close_shapes_are_within(a: Shape, b: Shape, clearance: Length, pair: Sp
   claim is_within(a, b, clearance)
 
   close_shapes_have_near_bounds(a, b, clearance, pair)
-  close_both_ways(pair.first, pair.second, pair.scale * clearance)
   flipped = SpotPair { first: pair.second, second: pair.first, scale: pair.scale }
   match (a, b) {
     (:stroke(first), :stroke(second)) => close_strokes_are_within(first, second, clearance, pair)
@@ -45,21 +44,15 @@ proof fn copper_is_in_bounds(shape: Shape, spot: Spot, scale: Int) {
       }
     } by {
       close_on_each_axis(spot, line.spot_at(step.count, scale), scale * radius)
-      stays_between(line.from.x, line.to.x, step.count, scale)
-      stays_between(line.from.y, line.to.y, step.count, scale)
     }
   }
-}
-
-proof fn stays_between(from: Int, to: Int, step: Int, scale: Int) {
-  require 0 <= step <= scale
-  claim scale * min(from, to) <= scale * from + step * (to - from) <= scale * max(from, to)
 }
 
 proof fn close_shapes_have_near_bounds(a: Shape, b: Shape, clearance: Length, pair: SpotPair) {
   require pair.spans(a, b, clearance)
   claim a.bounds().is_near(b.bounds(), clearance)
 
+  // Each spot is within its shape's bounds.
   copper_is_in_bounds(a, pair.first, pair.scale)
   copper_is_in_bounds(b, pair.second, pair.scale)
   close_bounds_are_near(a.bounds(), b.bounds(), clearance, pair)
@@ -71,10 +64,6 @@ proof fn close_bounds_are_near(a: Bounds, b: Bounds, clearance: Length, pair: Sp
   claim a.is_near(b, clearance)
 
   close_on_each_axis(pair.first, pair.second, pair.scale * clearance)
-  cancel_factor(b.left, a.right + clearance, pair.scale)
-  cancel_factor(a.left, b.right + clearance, pair.scale)
-  cancel_factor(b.bottom, a.top + clearance, pair.scale)
-  cancel_factor(a.bottom, b.top + clearance, pair.scale)
 }
 
 proof fn close_rectangles_are_within(
@@ -86,11 +75,8 @@ proof fn close_rectangles_are_within(
   require pair.spans(:rectangle(a), :rectangle(b), clearance)
   claim a.is_within(b, clearance)
 
-  gap_x = max(0, max(b.low.x - a.high.x, a.low.x - b.high.x))
-  gap_y = max(0, max(b.low.y - a.high.y, a.low.y - b.high.y))
   gap_is_least(a.low.x, a.high.x, pair.first.x, b.low.x, b.high.x, pair.second.x, pair.scale)
   gap_is_least(a.low.y, a.high.y, pair.first.y, b.low.y, b.high.y, pair.second.y, pair.scale)
-  cancel_factor(gap_x * gap_x + gap_y * gap_y, clearance * clearance, pair.scale * pair.scale)
 }
 
 // No two numbers from two ranges are closer than the gap between the ranges.
@@ -110,7 +96,6 @@ proof fn gap_is_least(
 
   product_grows(scale * gap, scale * gap, a - b, a - b)
   product_grows(scale * gap, scale * gap, b - a, b - a)
-  square_is_not_negative(a - b)
 }
 
 proof fn close_strokes_are_within(a: Stroke, b: Stroke, clearance: Length, pair: SpotPair) {
@@ -131,7 +116,8 @@ proof fn close_strokes_are_within(a: Stroke, b: Stroke, clearance: Length, pair:
     }
   } by {
     (from, to) = (a.line.spot_at(first.count, scale), b.line.spot_at(second.count, scale))
-    close_both_ways(pair.first, from, scale * a.radius)
+
+    // The way between the centre lines is at most a radius, the clearance and the other radius.
     close_through(from, pair.first, pair.second, scale * a.radius, scale * clearance)
     close_through(from, pair.second, to, scale * a.radius + scale * clearance, scale * b.radius)
     close_segments_are_within(a.line, b.line, reach, Steps {
@@ -161,7 +147,6 @@ proof fn close_stroke_is_within(
     }
   } by {
     centre = stroke.line.spot_at(step.count, scale)
-    close_both_ways(pair.first, centre, scale * stroke.radius)
     close_through(centre, pair.first, pair.second, scale * stroke.radius, scale * clearance)
     close_segment_is_within(stroke.line, rectangle, reach, Approach {
       scale,

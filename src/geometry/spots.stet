@@ -42,7 +42,6 @@ proof fn lengths_add(x1: Int, y1: Int, r1: Int, x2: Int, y2: Int, r2: Int) {
   dot = x1 * x2 + y1 * y2
   square_is_not_negative(x1 * y2 - y1 * x2)
   product_grows(x1 * x1 + y1 * y1, x2 * x2 + y2 * y2, r1 * r1, r2 * r2)
-  prove dot * dot <= (x1 * x1 + y1 * y1) * (x2 * x2 + y2 * y2)
   squares_keep_order(dot, r1 * r2)
 }
 
@@ -75,6 +74,7 @@ proof fn close_when_blended(
   require are_close(a, b, first), m >= 0, are_close(c, d, second), n >= 0
   claim are_close(a.times(m).plus(c.times(n)), b.times(m).plus(d.times(n)), m * first + n * second)
 
+  // Each pair is enlarged, and then the two are added.
   close_when_enlarged(a, b, first, m)
   close_when_enlarged(c, d, second, n)
   close_when_added(a.times(m), b.times(m), m * first, c.times(n), d.times(n), n * second)
@@ -83,17 +83,6 @@ proof fn close_when_blended(
 proof fn close_when_enlarged(a: Spot, b: Spot, distance: Int, factor: Int) {
   require are_close(a, b, distance), factor >= 0
   claim are_close(a.times(factor), b.times(factor), factor * distance)
-
-  mul_monotonic(
-    (a.x - b.x) * (a.x - b.x) + (a.y - b.y) * (a.y - b.y),
-    distance * distance,
-    factor * factor,
-  )
-}
-
-proof fn cancel_factor(a: Int, b: Int, factor: Int) {
-  require factor > 0, factor * a <= factor * b
-  claim a <= b
 }
 
 proof fn close_through(a: Spot, b: Spot, c: Spot, first: Int, second: Int) {
@@ -106,9 +95,4 @@ proof fn close_through(a: Spot, b: Spot, c: Spot, first: Int, second: Int) {
 proof fn close_on_each_axis(a: Spot, b: Spot, distance: Int) {
   require are_close(a, b, distance)
   claim -distance <= a.x - b.x <= distance and -distance <= a.y - b.y <= distance
-
-  square_is_not_negative(a.x - b.x)
-  square_is_not_negative(a.y - b.y)
-  squares_keep_order(a.x - b.x, distance)
-  squares_keep_order(a.y - b.y, distance)
 }
