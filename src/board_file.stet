@@ -23,15 +23,19 @@ spec fn has_copper(board: Board, net_name: Str, shape: Shape) -> Bool {
   board.nets.find(net_name) is some(net) and board.has_piece(Piece { net, shape })
 }
 
-// If the row is a pad's, the board has a pad with its name, net and shape.
-spec fn has_pad_of(board: Board, row: [Str]) -> Bool {
-  if row is ["pad", name, net, _, ..] {
-    read_pad_shape(row[3..]) returns shape and board.has_pad(name, net, shape)
+// The row is blank, a trace, or a pad that's on the board with its name, net and shape.
+spec fn was_read(board: Board, row: [Str]) -> Bool {
+  match row {
+    [] => true
+    ["pad", name, net, _, ..] =>
+      read_pad_shape(row[3..]) returns shape and board.has_pad(name, net, shape)
+    ["trace", _, width, _, _, _, _, ..] => read_strokes(width, row[3..]) returns _
+    else => false
   }
 }
 
 spec fn matches_lines(board: Board, file_lines: [Str]) -> Bool {
-  (every line in file_lines { has_pad_of(board, words_of(line)) }) and every net: Text {
+  (every line in file_lines { was_read(board, words_of(line)) }) and every net: Text {
     every shape: Shape {
       has_copper(board, net, shape) == any line in file_lines { gives(words_of(line), net, shape) }
     }
@@ -40,7 +44,6 @@ spec fn matches_lines(board: Board, file_lines: [Str]) -> Bool {
 
 pub fn read_board(text: Str) -> Board {
   // Each net has just the copper that the file gives it, and each pad has its line's name and net.
-  // - Turning a line's numbers into shapes is only tested.
   claim if succeeds { matches_lines(result, lines_of(text)) }
 
   var board = Board.new()
@@ -60,7 +63,7 @@ pub fn read_board(text: Str) -> Board {
 }
 
 fn add_row(edit board: Board, words: [Str]) {
-  claim if succeeds { has_pad_of(board, words) }
+  claim if succeeds { was_read(board, words) }
   claim if succeeds { keeps_pads(board, old board) }
   claim if succeeds {
     every net: Text {
@@ -121,7 +124,31 @@ spec fn keeps_pads(board: Board, before: Board) -> Bool {
   }
 }
 
+// The shape has this centre, width and height.
+spec fn has_outline(shape: Shape, x: Str, y: Str, width: Str, height: Str) -> Bool {
+  bounds = shape.bounds()
+  (read_offset(x) returns centre_x and bounds.left + bounds.right == 2 * centre_x)
+    and (read_offset(y) returns centre_y and bounds.bottom + bounds.top == 2 * centre_y)
+    and (read_length(width) returns across and bounds.right - bounds.left == across)
+    and (read_length(height) returns up and bounds.top - bounds.bottom == up)
+}
+
+// A stroke along an axis is the largest shape with round ends that has its bounds.
+spec fn is_oval(shape: Shape) -> Bool {
+  shape is :stroke(Stroke { line, .. }) and (line.from.x == line.to.x or line.from.y == line.to.y)
+}
+
 fn read_pad_shape(words: [Str]) -> Shape {
+  claim if succeeds {
+    match words {
+      ["round", x, y, size] => is_oval(result) and has_outline(result, x, y, size, size)
+      ["oval", x, y, width, height] => is_oval(result) and has_outline(result, x, y, width, height)
+      ["rect", x, y, width, height] =>
+        result is :rectangle(_) and has_outline(result, x, y, width, height)
+      else => false
+    }
+  }
+
   match words {
     ["round", x, y, diameter] => oval(read_outline(x, y, diameter, diameter))
     ["oval", x, y, width, height] => oval(read_outline(x, y, width, height))
@@ -152,17 +179,37 @@ fn read_outline(x: Str, y: Str, width: Str, height: Str) -> Rectangle {
 }
 
 fn read_strokes(width: Str, numbers: [Str]) -> List<Stroke> {
+  // There's a stroke of the given width from each point to the next.
+  claim if succeeds { numbers.size == 2 * (result.size + 1) }
+  claim if succeeds {
+    every at, stroke in result {
+      2 * stroke.radius == read_length(width)
+        and is_point(numbers, at, stroke.line.from)
+        and is_point(numbers, at + 1, stroke.line.to)
+    }
+  }
+
   radius = read_half_size(width)
   var points = List<Point>()
-  for pair in numbers.chunks(2) {
-    [x, y] = pair else fail Problem { message: "the trace's last point has no Y" }
-    points.push(read_point(x, y))
+  for at in 0..numbers.size.ceil_div(2) {
+    invariant points.size == at and 2 * at <= numbers.size
+    invariant every index, point in points { is_point(numbers, index, point) }
+
+    y = numbers.get(2 * at + 1) else fail Problem { message: "the trace's last point has no Y" }
+    points.push(read_point(numbers[2 * at], y))
   }
 
   List.filled_by(points.size - 1, i => Stroke {
     line: Segment { from: points[i], to: points[i + 1] },
     radius,
   })
+}
+
+spec fn is_point(numbers: [Str], at: Int, point: Point) -> Bool {
+  0 <= at
+    and 2 * at + 1 < numbers.size
+    and (read_offset(numbers[2 * at]) returns x and x == point.x)
+    and (read_offset(numbers[2 * at + 1]) returns y and y == point.y)
 }
 
 fn read_point(x: Str, y: Str) -> Point { Point { x: read_offset(x), y: read_offset(y) } }

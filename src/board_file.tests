@@ -59,3 +59,13 @@ test "damaged input is read or refused, without a panic" (position: u16, new_byt
   if new_byte is some(byte) { input[index] = byte } else { input.truncate(index) }
   _ = refusal(input.utf8_lossy())
 }
+
+test "a trace follows each of its bends" {
+  board = read_board("trace A 1 0 0  4 0  4 3  -2 3  -2 9  5 8  5 7")
+  ends = board.traces.values.map(
+    stroke => [stroke.line.from, stroke.line.to]
+      .map(end => "{end.x / geometry.units_per_mm},{end.y / geometry.units_per_mm}")
+      .join(" ")
+  )
+  expect ends == ["0,0 4,0", "4,0 4,3", "4,3 -2,3", "-2,3 -2,9", "-2,9 5,8", "5,8 5,7"]
+}

@@ -42,6 +42,9 @@ pub type Offset = Int where -max_length <= it <= max_length
 
 // A number with more decimals is refused, since rounding it could hide a neighbour.
 pub fn read_offset(word: Str) -> Offset {
+  // So half of any size is exact.
+  claim if succeeds { result % 2 == 0 }
+
   millimetres = Millimetres.read(word)
     else fail Problem { message: "expected millimetres with at most 6 decimals, but found {word}" }
   Offset.of(i128(millimetres.units) * units_per_nanometre)
