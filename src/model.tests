@@ -20,7 +20,7 @@ type Form =
 
 // One line of the board's file.
 data Item { net: Name, x: Place, y: Place, form: Form }
-pub data Job { items: List<Item>, probes: List<(u8, u8)>, clearance: Gap }
+pub data Job { items: List<Item>, probes: List<(u8, u8)>, stops: List<u8>, clearance: Gap }
 
 // Generated values lean toward 0 and the ends of ranges, so some jobs are spread evenly instead.
 pub type Sample = generated(Job) | spread(seed: u64)
@@ -33,13 +33,15 @@ pub fn Sample.job(self) -> Job {
 }
 
 pub fn spread_job(seed: u64) -> Job {
-  var rng = random.new(seed), job = Job { items: [], probes: [], clearance: rng.below(7) }
+  var rng = random.new(seed)
+  var job = Job { items: [], probes: [], stops: [], clearance: rng.below(7) }
   for _ in 0..2 + rng.below(9) {
     (x, y) = (rng.below(31) - 6, rng.below(31) - 6)
     job.items.push(Item { net: Name.all[rng.below(4)], x, y, form: random_form(edit rng) })
   }
 
   for _ in 0..rng.below(12) { job.probes.push((u8(rng.below(256)), u8(rng.below(256)))) }
+  for _ in 0..rng.below(6) { job.stops.push(u8(rng.below(256))) }
   job
 }
 
@@ -110,10 +112,25 @@ pub fn Job.log_text(self) -> Text {
   @log().map(((first, second)) => "p{first} p{second}\n").join("")
 }
 
+pub fn Job.route(self) -> List<Int> {
+  pads = @pads()
+  if pads.is_empty() { return [] }
+  @stops.map(stop => pads[Int(stop) % pads.size])
+}
+
+pub fn Job.route_text(self) -> Text { @route().map(pad => "p{pad}").join(" ") }
+
+pub fn Job.pads_off_route(self) -> List<Int> {
+  route = @route()
+  @pads().filter(
+    pad => not route.has(pad) and @log().any(((first, second)) => pad == first or pad == second)
+  )
+}
+
 pub fn Job.nets(self) -> List<Name> { Name.all.filter(net => @items.any(item => item.net == net)) }
 
 // All that's within the radius of an upright box, in twentieths of a millimetre.
-data Blob { x: Int, y: Int, half_width: Int = 0, half_height: Int = 0, radius: Int = 0 }
+pub data Blob { x: Int, y: Int, half_width: Int = 0, half_height: Int = 0, radius: Int = 0 }
 
 // A trace is a row of discs. That's exact, since a diagonal comes closest to other copper at a
 // whole number of twentieths.
@@ -141,7 +158,25 @@ fn Item.blobs(self) -> List<Blob> {
   }
 }
 
-fn Job.blobs_of(self, net: Name) -> List<Blob> {
+// A pad is a single blob.
+pub fn Job.pad(self, pad: Int) -> Blob { @items[pad].blobs()[0] }
+
+// The discs at the two ends of each straight run of the net's traces.
+pub fn Job.runs_of(self, net: Name) -> List<(Blob, Blob)> {
+  var runs = List<(Blob, Blob)>()
+  for item in @items.filter(item => item.net == net) {
+    :trace(_, first, more) = item.form else continue
+    var discs = item.blobs(), at = 0
+    for leg in [first] + more {
+      runs.push((discs[at], discs[at + 2 * leg.steps]))
+      at += 2 * leg.steps
+    }
+  }
+
+  runs
+}
+
+pub fn Job.blobs_of(self, net: Name) -> List<Blob> {
   @items.filter(item => item.net == net).flat_map(item => item.blobs())
 }
 

@@ -1,7 +1,7 @@
 import ./board_file { read_board }
 import ./coverage { assess }
 import ./lines { read_length }
-import ./model { Job, Sample }
+import ./model { Blob, Job, Sample }
 import ./probing { read_log, read_route }
 
 fn draw(board_text: Str, log: Str = "", route: Str = "", millimetres: Str = "0.2") -> Text {
@@ -16,7 +16,7 @@ fn draw(board_text: Str, log: Str = "", route: Str = "", millimetres: Str = "0.2
 }
 
 fn draw_job(job: Job) -> Text {
-  draw(job.board_text(), job.log_text(), millimetres: job.clearance_text())
+  draw(job.board_text(), job.log_text(), job.route_text(), job.clearance_text())
 }
 
 // Returns the lines of the SVG that start with the prefix.
@@ -38,20 +38,45 @@ test "copper is drawn to scale, with y pointing up" {
   expect svg.contains(`<line x1="170" y1="510" x2="570" y2="260" stroke-width="20"`)
 }
 
+table Look | pad: Str  | trace: Str | title: Str {
+  both     | "#009e73" | "#0f7b5c"  | "Covered for shorts and opens"
+  shorts   | "#56b4e9" | "#438bb5"  | "Shorts only"
+  opens    | "#f0e442" | "#b9b03a"  | "Opens only"
+  neither  | "#d55e00" | "#a44b1c"  | "Neither"
+}
+
+fn look_of(job: Job, net: model.Name) -> Look {
+  match (job.is_short_covered(net), job.is_open_covered(net)) {
+    (true, true) => :both
+    (true, false) => :shorts
+    (false, true) => :opens
+    (false, false) => :neither
+  }
+}
+
 test "each net has the colour of its coverage in the model" (sample: Sample) {
   job = sample.job()
   groups = elements(draw_job(job), `<g class="net"`)
   expect groups.size == job.nets().size
   for index, net in job.nets() {
-    colour = match (job.is_short_covered(net), job.is_open_covered(net)) {
-      (true, true) => "#009e73"
-      (true, false) => "#56b4e9"
-      (false, true) => "#f0e442"
-      (false, false) => "#d55e00"
-    }
+    look = look_of(job, net)
+    expect groups[index]
+      == "<g class=\"net\" fill=\"{look.pad}\" stroke=\"{look.trace}\"><title>{net.name}: {look.title}</title>"
+  }
+}
 
-    expect groups[index].contains("fill=\"{colour}\"")
-      and groups[index].contains("<title>{net.name}:")
+test "the heading and the legend count the nets as the model does" (sample: Sample) {
+  job = sample.job()
+  (svg, nets) = (draw_job(job), job.nets())
+  (shorts, opens) =
+    (nets.count(net => job.is_short_covered(net)), nets.count(net => job.is_open_covered(net)))
+  millimetres = (F64(job.clearance) / 10.0).to_fixed(1).without_trailing_zeros()
+  expect svg.contains(
+    ">{shorts} of {nets.size} short-covered at a clearance of {millimetres} mm, and {opens} open-covered<"
+  )
+  for look in Look.all {
+    label = ">{look.title} ({nets.count(net => look_of(job, net) == look)})<"
+    expect svg.lines().any(line => line.contains(label) and line.contains("fill=\"{look.pad}\""))
   }
 }
 
@@ -104,4 +129,112 @@ test "a short-covered net with no pads is marked on its trace" {
 test "each net is named once on the board" {
   svg = draw(corners + "\npad a2 A round 5 3 0.5")
   expect svg.count(">A</text>") == 1 and svg.count(">B</text>") == 1
+}
+
+// Where the model's lengths belong on the page. The copper is centred, and is 1060 pixels wide or
+// 900 high.
+data Page { scale: F64, centre: F64, top: F64 }
+
+fn page_of(job: Job) -> Page {
+  var left = 999, right = -999, bottom = 999, top = -999
+  for blob in job.nets().flat_map(net => job.blobs_of(net)) {
+    left = min(left, blob.x - blob.half_width - blob.radius)
+    right = max(right, blob.x + blob.half_width + blob.radius)
+    bottom = min(bottom, blob.y - blob.half_height - blob.radius)
+    top = max(top, blob.y + blob.half_height + blob.radius)
+  }
+
+  Page {
+    scale: min(1060.0 / F64(right - left), 900.0 / F64(top - bottom)),
+    centre: F64(left + right) / 2.0,
+    top: F64(top),
+  }
+}
+
+fn Page.x(self, x: Int) -> F64 { 600.0 + @scale * (F64(x) - @centre) }
+fn Page.y(self, y: Int) -> F64 { 160.0 + @scale * (@top - F64(y)) }
+fn Page.length(self, length: Int) -> F64 { @scale * F64(length) }
+
+// A pad's left, top, width, height and corner radius.
+fn Page.outline(self, pad: Blob) -> List<F64> {
+  (across, up) = (pad.half_width + pad.radius, pad.half_height + pad.radius)
+  [@x(pad.x - across), @y(pad.y + up), @length(2 * across), @length(2 * up), @length(pad.radius)]
+}
+
+const delimiters = ascii_set("\" ()")
+
+// The numbers in an element's attributes.
+fn numbers(element: Str) -> List<F64> {
+  element.split_in(delimiters).filter_map(word => word.to_float())
+}
+
+// The SVG has three decimals.
+fn starts_near(found: [F64], wanted: [F64]) -> Bool {
+  found.size >= wanted.size and every at, number in wanted { (found[at] - number).abs() < 0.001 }
+}
+
+// Returns the elements inside each group that starts with the prefix.
+fn members(svg: Str, prefix: Str) -> List<List<Text>> {
+  var groups = List<List<Text>>(), is_inside = false
+  for line in svg.lines() {
+    if line == "</g>" { is_inside = false }
+    if is_inside { groups[groups.size - 1].push("{line}") }
+    if line.starts_with(prefix) {
+      groups.push([])
+      is_inside = true
+    }
+  }
+
+  groups
+}
+
+test "all of a net's copper is in its group, where the model has it" (sample: Sample) {
+  job = sample.job()
+  (page, groups) = (page_of(job), members(draw_job(job), `<g class="net"`))
+  expect groups.size == job.nets().size
+  for index, net in job.nets() {
+    runs = job.runs_of(net).map(
+      ((from, to)) => copy [
+        page.x(from.x),
+        page.y(from.y),
+        page.x(to.x),
+        page.y(to.y),
+        page.length(2 * from.radius),
+      ][..]
+    )
+    wanted = runs + job.pads_of(net).map(pad => page.outline(job.pad(pad)))
+    expect groups[index].size == wanted.size
+    for at, element in groups[index] { expect starts_near(numbers(element), wanted[at]) }
+  }
+}
+
+test "each pad of a short-covered net has its own tick, inside its outline" (sample: Sample) {
+  job = sample.job()
+  (page, groups) = (page_of(job), members(draw_job(job), `<g class="short-covered"`))
+  for index, net in job.nets().filter(net => job.is_short_covered(net)) {
+    for at, pad in job.pads_of(net) {
+      [x, y, radius, ..] = numbers(groups[index][at]) else panic("a tick has a place and a size")
+      [left, top, width, height, _] =
+        page.outline(job.pad(pad)) else panic("an outline has five numbers")
+      expect radius > 1.0
+      expect left - 0.002 < x - radius and x + radius < left + width + 0.002
+      expect top - 0.002 < y - radius and y + radius < top + height + 0.002
+    }
+  }
+}
+
+test "each stop of the route is on its pad, and names it" (sample: Sample) {
+  job = sample.job()
+  (page, stops) = (page_of(job), elements(draw_job(job), `<circle class="stop"`))
+  expect stops.size == job.route().size
+  for at, pad in job.route() {
+    expect starts_near(numbers(stops[at]), [page.x(job.pad(pad).x), page.y(job.pad(pad).y)])
+    expect stops[at].contains("<title>Stop {at + 1}: p{pad}</title>")
+  }
+}
+
+test "a hop's arrow points to the next stop" {
+  board = "pad a A round 0 0 1\npad b B round 5 0 1\npad c C round 5 5 1"
+  arrows = elements(draw(board, route: "a b c a"), `<path d="M3 0`)
+  expect arrows.map(arrow => numbers(arrow.cut_text("rotate").1 else "")[0]) == [0.0, -90.0, 135.0]
 }

@@ -2,7 +2,7 @@ import ./board_file { read_board }
 import ./coverage { assess }
 import ./lines { read_length }
 import ./model { Job, Name, Sample }
-import ./probing { read_log }
+import ./probing { read_log, read_route }
 
 // Returns the lines below the summary, for a route that visits every pad.
 fn details(job: Job, log_text: Str) -> List<Text> {
@@ -45,4 +45,15 @@ test "making the printed measurements leaves only shorts that can't be probed" (
   }
 
   expect details(job, log) == left
+}
+
+test "the warning names just the measured pads that the route never visits" (sample: Sample) {
+  job = sample.job()
+  board = read_board(job.board_text())
+  log = read_log(job.log_text(), board)
+  nets = assess(board, read_length(job.clearance_text()), log)
+  text = report(board, nets, read_route(job.route_text(), board), log)
+  named = text.cut_text("never visits: ").1 else ""
+  expect named.words().map(name => "{name}").sorted()
+    == job.pads_off_route().map(pad => "p{pad}").sorted()
 }
