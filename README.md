@@ -33,16 +33,30 @@ The **route** is the names of the pads that the probe visits, in order, with any
 The **log** has one measurement on each line, as the names of its two pads. Pads on two nets test for a short, and pads on one net test for an open.
 
 ## What's proved
-For every board, clearance and log, once they've been read:
-- Every net is assessed, and it's short-covered exactly when the log has a measurement between it and each of its neighbours. Its list of unmeasured neighbours is exact too.
-- The search for neighbours finds just the nets that comparing every pad and trace with every other would. The test of whether two shapes are within the clearance is proved to be symmetric and never to overflow, but that it measures the right distance is only tested.
+These hold for all inputs, in any run that doesn't panic or run out of memory.
+
+**Reading the files**
+- A board that's accepted gives each net just the copper that its lines describe, with their centres, sizes and bends. No line is skipped unless it's blank or a comment. Turning a number such as `0.25` into a length is only tested, and so is which boards are refused.
+- Every pad and trace belongs to exactly one net. Each pad has the name and the net on its line, and adding one never moves another.
+- The route's stops and the log's measurements are those in their files, in order, with none added or dropped. A route is accepted exactly when all its pads are on the board, and a log when each line names two different pads that are.
+
+**Coverage**
+- Two nets are neighbours exactly when some point of one's copper is within the clearance of some point of the other's. That's stated for points with rational coordinates, and with none of the code's distance formulas, which never overflow.
 - If A is a neighbour of B, then B is a neighbour of A.
-- Every pad and trace belongs to exactly one net, and adding a pad never moves another.
-- A route or a log that's accepted names only pads that are on the board.
+- Every net is assessed. It's short-covered exactly when the log has a measurement between it and each of its neighbours, and its list of unmeasured neighbours is exact too.
+- A net is open-covered exactly when measurements between its own pads join them all, directly or in a chain.
+
+**The report and the picture**
+- The report lists a net exactly when it isn't covered for both shorts and opens, and has a line for each measurement that it needs. The wording of the lines, and joining them into one text, are only tested.
+- Once those measurements are added to the log, every net is open-covered, and has been measured against each neighbour unless one of the two has no pad.
+- The nets that are chosen for ticks are just the short-covered ones. Each gets a tick for every pad, and at least one, and no tick is drawn for another net's copper. The kind of colour that's chosen for a net matches its coverage. Writing the ticks and colours into the SVG is only tested.
+- The command assesses the board and the log that it read, at the clearance that it was given. If it succeeds, it has passed the picture of that assessment to be saved, and has printed the report. That each file is read from the right argument is only tested.
 
 ## What's only tested
-- The distance between two shapes, against a numerical search for their closest points.
-- Open coverage, which nets are printed, and which are ticked and how they're coloured, against a plain model on generated boards.
-- That making the printed measurements leaves nothing to measure, where every net has a pad.
-- Reading the files, where things are drawn, and that the picture is saved whole or not at all.
+Most of these are compared with a plain model, on generated boards that have traces, pads of each shape and nets without pads.
+- The report's text and order, and its warning about pads that are off the route.
+- The SVG: where the copper, the ticks and the route are drawn, the colours, the labels and the counts in the heading.
+- Reading numbers, the messages and exit codes for bad input, and that the picture is saved whole or not at all, and never over an input.
 - A board of 22,500 nets and 45,000 pads, which takes about a second.
+
+No rule relies on a check at run time.
