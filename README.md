@@ -58,5 +58,3 @@ Most of these are compared with a plain model, on generated boards that have tra
 - The SVG: where the copper, the ticks and the route are drawn, the colours, the labels and the counts in the heading.
 - Reading numbers, the messages and exit codes for bad input, and that the picture is saved whole or not at all, and never over an input.
 - A board of 22,500 nets and 45,000 pads, which takes about a second.
-
-No rule relies on a check at run time.

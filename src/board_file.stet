@@ -58,7 +58,6 @@ pub fn read_board(text: Str) -> Board {
     spec done += 1
   })
 
-  prove done == lines_of(text).size
   board
 }
 

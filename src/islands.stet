@@ -137,7 +137,7 @@ proof fn union_keeps_roots_joined(
 
   // A pad of either set is joined to one of the other through the new link.
   link_joins(board, log, first, second)
-  link_joins(board, log, second, first)
+  link_joins(board, log, second, first)  // The link goes both ways.
 }
 
 pub proof fn joined_to_itself(board: Board, log: [Measurement], pad: PadId) {

@@ -178,8 +178,10 @@ proof fn opens_join_all(
       are_joined(board, longer, first, pad)
     } by {
       if found.islands.first_where(island => are_joined(board, log, island, pad)) is some(island) {
-        // The pad was joined to its island, which is now joined to the first.
+        // The pad is still joined to its island.
         islands.stay_joined(board, log, longer, island, pad)
+
+        // That island is now joined to the first.
         islands.joined_through(board, longer, first, island, pad)
       }
     }

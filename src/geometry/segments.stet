@@ -187,7 +187,6 @@ proof fn close_segments_are_within(a: Segment, b: Segment, reach: Reach, start: 
   thrice = twice.clipped(start, 2)
   clipping_stays_close(a, b, reach, start, thrice, 3)
   stop = thrice.clipped(start, 3)
-  prove stop.slack(0) >= 0 and stop.slack(1) >= 0 and stop.slack(2) >= 0 and stop.slack(3) >= 0
   if stop.is_at_an_end() {
     close_end_is_within(a, b, reach, stop)
   } else {

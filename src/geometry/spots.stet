@@ -76,7 +76,7 @@ proof fn close_when_blended(
 
   // Each pair is enlarged, and then the two are added.
   close_when_enlarged(a, b, first, m)
-  close_when_enlarged(c, d, second, n)
+  close_when_enlarged(c, d, second, n)  // The same for the second pair.
   close_when_added(a.times(m), b.times(m), m * first, c.times(n), d.times(n), n * second)
 }
 
