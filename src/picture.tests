@@ -223,6 +223,34 @@ test "each pad of a short-covered net has its own tick, inside its outline" (sam
   }
 }
 
+// The x, y and radius of the first short-covered net's first tick.
+fn first_tick(svg: Str) -> List<F64> { numbers(members(svg, `<g class="short-covered"`)[0][0]) }
+
+// A millimetre is 100 pixels, and the hole's centre is at (370, 460). Only GND is short-covered.
+test "a round pad's tick isn't on a pad that's tucked in beside it" {
+  tick = first_tick(draw("""
+    pad hole GND round 0 0 6
+    pad a A rect 2.7 2.7 0.6 0.6
+    trace B 0.2 3.2 2.7 7.5 2.7
+    """))
+  expect (tick[0] - 370.0).hypot(tick[1] - 460.0) + tick[2] < 300.002
+}
+
+// A is 5 pixels wide, and B is 1 pixel away from it.
+test "a trace's tick doesn't reach the next trace" {
+  tick = first_tick(
+    draw(
+      """
+        trace A 0.05 0 0 10.55 0
+        trace B 0.05 0 0.06 10.55 0.06
+        trace C 0.05 0 0.11 10.55 0.11
+        """,
+      millimetres: "0",
+    )
+  )
+  expect tick[2] <= 2.5
+}
+
 test "each stop of the route is on its pad, and names it" (sample: Sample) {
   job = sample.job()
   (page, stops) = (page_of(job), elements(draw_job(job), `<circle class="stop"`))
