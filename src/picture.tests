@@ -208,17 +208,24 @@ test "all of a net's copper is in its group, where the model has it" (sample: Sa
   }
 }
 
-test "each pad of a short-covered net has its own tick, inside its outline" (sample: Sample) {
+// How far the spot is inside the blob's edge, in pixels. It's negative for a spot that's outside.
+fn Page.depth(self, blob: Blob, x: F64, y: F64) -> F64 {
+  across = (x - @x(blob.x)).abs() - @length(blob.half_width)
+  up = (y - @y(blob.y)).abs() - @length(blob.half_height)
+  @length(blob.radius) - max(across, 0.0).hypot(max(up, 0.0)) - min(max(across, up), 0.0)
+}
+
+test "each tick lies wholly on the pad or the trace that it marks" (sample: Sample) {
   job = sample.job()
   (page, groups) = (page_of(job), members(draw_job(job), `<g class="short-covered"`))
   for index, net in job.nets().filter(net => job.is_short_covered(net)) {
-    for at, pad in job.pads_of(net) {
+    var marked = job.pads_of(net).map(pad => job.pad(pad))
+    if marked.is_empty() { marked.push(job.runs_of(net)[0].0) }
+    expect groups[index].size == marked.size
+    for at, blob in marked {
       [x, y, radius, ..] = numbers(groups[index][at]) else panic("a tick has a place and a size")
-      [left, top, width, height, _] =
-        page.outline(job.pad(pad)) else panic("an outline has five numbers")
       expect radius > 1.0
-      expect left - 0.002 < x - radius and x + radius < left + width + 0.002
-      expect top - 0.002 < y - radius and y + radius < top + height + 0.002
+      expect radius < page.depth(blob, x, y) + 0.002
     }
   }
 }
