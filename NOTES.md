@@ -13,7 +13,7 @@
 4. The route touches only pads that exist on the board.
 5. A net is open-covered only when measurements join all of its pads.
 6. Every net that still needs a measurement is printed, and making the printed measurements is enough.
-7. The picture marks the short-covered nets, and no others.
+7. The picture marks the short-covered nets, and no others. Each tick lies wholly on the copper that it marks.
 
 ## Other rules
 - Nets whose copper touches or overlaps are neighbours like any others. The board's design isn't checked.

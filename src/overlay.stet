@@ -5,9 +5,7 @@ import ./coverage { Coverage }
 import ./palette { css, route_colour }
 import ./view { Frame, Spot, View, px }
 
-fn pad_frame(board: Board, view: View, pad: PadId) -> Frame {
-  view.frame(board.pads.at(pad).shape.bounds())
-}
+fn pad_frame(board: Board, view: View, pad: PadId) -> Frame { view.frame(board.pads.at(pad).shape) }
 
 pub fn route(board: Board, view: View, pads: [PadId]) -> Html {
   frames = pads.map(pad => pad_frame(board, view, pad))
@@ -106,26 +104,28 @@ fn draw_mark(board: Board, view: View, mark: Mark) -> Html {
     """
 }
 
+// A tick stays on its own copper, so that it can't be taken for another net's.
 pub fn tick_on(board: Board, view: View, target: Ticked) -> Html {
   match target {
     :pad(pad) => corner_tick(pad_frame(board, view, pad))
     :trace(trace) => {
       stroke = board.traces.at(trace)
-      tick(view.spot(stroke.line.from), min(view.pixels(2 * stroke.radius), 9.0))
+      tick(view.spot(stroke.line.from), min(view.pixels(stroke.radius), 9.0))
     }
   }
 }
 
-// The tick stays inside the frame, so that it can't be taken for the next pad's.
+// The tick goes as far up and right as the pad's edge allows, away from the route's dot.
 fn corner_tick(frame: Frame) -> Html {
-  Frame { centre, width, height } = frame
+  Frame { centre, width, height, corner_radius } = frame
   radius = min(min(0.42 * frame.short_side(), 0.25 * max(width, height)), 9.0)
-  tick(Spot { x: centre.x + width / 2.0 - radius, y: centre.y - height / 2.0 + radius }, radius)
+  inset = radius + max(corner_radius - radius, 0.0) * (1.0 - (0.5).sqrt())
+  tick(Spot { x: centre.x + width / 2.0 - inset, y: centre.y - height / 2.0 + inset }, radius)
 }
 
 pub fn tick(centre: Spot, radius: F64) -> Html {
   """
-    <g class="tick" transform="translate({px(centre.x)} {px(centre.y)}) scale({px(radius)})" stroke="{css(palette.page)}"><circle r="1" stroke-width="0.14"/><path d="M-.5 0L-.12 .4L.5 -.38" fill="none" stroke-width="0.28"/></g>
+    <g class="tick" transform="translate({px(centre.x)} {px(centre.y)}) scale({px(radius)})" stroke="{css(palette.page)}"><circle r="0.93" stroke-width="0.14"/><path d="M-.5 0L-.12 .4L.5 -.38" fill="none" stroke-width="0.28"/></g>
 
     """
 }

@@ -86,12 +86,10 @@ fn line(view: View, stroke: Stroke) -> Html {
     """
 }
 
-// An oval pad lies along an axis, so it's a rectangle with round corners.
 fn pad_shape(view: View, shape: Shape) -> Html {
-  Frame { centre, width, height } = view.frame(shape.bounds())
-  radius = if shape is :stroke(stroke) { view.pixels(stroke.radius) } else { 0.0 }
+  Frame { centre, width, height, corner_radius } = view.frame(shape)
   """
-    <rect x="{px(centre.x - width / 2.0)}" y="{px(centre.y - height / 2.0)}" width="{px(width)}" height="{px(height)}" rx="{px(radius)}" stroke="none"/>
+    <rect x="{px(centre.x - width / 2.0)}" y="{px(centre.y - height / 2.0)}" width="{px(width)}" height="{px(height)}" rx="{px(corner_radius)}" stroke="none"/>
 
     """
 }

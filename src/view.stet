@@ -1,6 +1,6 @@
 // Places the board on the page. A board's y points up, and the page's points down.
 import ./board { Board }
-import ./geometry { Bounds, Point }
+import ./geometry { Bounds, Point, Shape }
 
 pub const page_width = 1200.0
 pub const margin = 30.0
@@ -10,8 +10,9 @@ const max_copper_height = 900.0
 
 pub data Spot { x: F64, y: F64 }
 
-// Where a pad or a trace is on the page.
-pub data Frame { centre: Spot, width: F64, height: F64 }
+// Where a pad is on the page. An oval pad lies along an axis, so it's a rectangle with round
+// corners.
+pub data Frame { centre: Spot, width: F64, height: F64, corner_radius: F64 }
 
 pub fn Frame.short_side(self) -> F64 { min(@width, @height) }
 
@@ -43,10 +44,16 @@ pub fn View.height(self) -> F64 { @pixels(@extent.top - @extent.bottom) + 2.0 * 
 pub fn View.pixels(self, length: Int) -> F64 { F64(length) * @pixels_per_unit }
 pub fn View.spot(self, point: Point) -> Spot { @spot_at(point.x, point.y) }
 
-pub fn View.frame(self, bounds: Bounds) -> Frame {
+pub fn View.frame(self, pad: Shape) -> Frame {
+  bounds = pad.bounds()
   corner = @spot_at(bounds.left, bounds.top)
   (width, height) = (@pixels(bounds.right - bounds.left), @pixels(bounds.top - bounds.bottom))
-  Frame { centre: Spot { x: corner.x + width / 2.0, y: corner.y + height / 2.0 }, width, height }
+  Frame {
+    centre: Spot { x: corner.x + width / 2.0, y: corner.y + height / 2.0 },
+    width,
+    height,
+    corner_radius: if pad is :stroke(stroke) { @pixels(stroke.radius) } else { 0.0 },
+  }
 }
 
 fn View.spot_at(self, x: Int, y: Int) -> Spot {
