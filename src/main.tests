@@ -62,6 +62,18 @@ test "a net with no pads is named, with its control characters replaced" with sc
   })
 }
 
+test "a comment that ends with a CR doesn't hide the neighbour on the next line" with scenarios {
+  with_files("pad a A rect 0 0 1 1\n# added later\rpad b B rect 1.1 0 1 1\n", "", "", () => {
+    expect run_command(command) == printed([
+      "2 of 2 nets still need a measurement:",
+      "A",
+      "  short to B: measure a b",
+      "B",
+      "  short to A: measure b a",
+    ])
+  })
+}
+
 test "an empty board isn't called covered" with scenarios {
   with_files("", "", "", () => {
     expect run_command(command) == printed(["The board has no nets."])
