@@ -24,5 +24,5 @@
 - A number is never rounded: one with more than six decimals is refused. So is one beyond a kilometre, which keeps the arithmetic exact. A size must be more than 0, but the clearance may be 0.
 - Names are case-sensitive. Nets are printed in the byte order of their names, and a missing measurement between two nets is listed under both. The suggested pads are the first of each net in the board's file, and may be off the route.
 - A control character in a name is printed as U+FFFD, so the report's spelling of such a pad can't be copied into the log.
-- Lines end with LF or CR LF. A CR by itself only separates words.
+- A line, and so a comment, ends at any of Unicode's line breaks: LF, CR LF, CR, a vertical tab, a form feed, U+0085, U+2028 or U+2029. Each counts in a message's line number.
 - `--out` is refused if it names one of the inputs.

@@ -1,4 +1,5 @@
 // What the three input files share: lines of words, comments, and lengths in millimetres.
+import unicode
 import ./geometry { Length, max_length, units_per_mm }
 
 // What's wrong with a line.
@@ -23,7 +24,17 @@ pub fn each_line(text: Str, handle: fn([Str]) fails Problem) fails BadLine {
   }
 }
 
-pub fn lines_of(text: Str) -> List<Str> { text.trim_prefix("\u{feff}").lines() }
+// Any of Unicode's line breaks ends a line, so that a comment can't hide what an editor shows below
+// it.
+pub fn lines_of(text: Str) -> List<Str> {
+  var lines = text.trim_prefix("\u{feff}")
+    .split_text("\r\n")
+    .flat_map(part => unicode.split_where(part, is_line_break))
+  if lines.last() is some(last) and last.is_empty() { _ = lines.pop() }
+  lines
+}
+
+fn is_line_break(c: Char) -> Bool { c is '\n'..='\r' | '\u{85}' | '\u{2028}' | '\u{2029}' }
 
 // Only a word that starts with # begins a comment, since a net may have a name such as RESET#.
 pub fn words_of(line: Str) -> List<Str> {
