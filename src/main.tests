@@ -62,6 +62,25 @@ test "a net with no pads is named, with its control characters replaced" with sc
   })
 }
 
+// The report would ask to measure two pads that look alike, and that the log can't name that way.
+test "a pad whose name can't be printed is refused" with scenarios {
+  with_files("pad a\u{1} A rect 0 0 1 1\npad a\u{2} B rect 1.1 0 1 1", "", "", () => {
+    expect run_command(command)
+      == refused(1, "board:1: a name can't have the hidden character U+0001")
+  })
+}
+
+// It would be a second net that looks like GND, so that neither needed a measurement for opens.
+test "a net whose name has a hidden character is refused" with scenarios {
+  (hidden, code) =
+    each(("\u{1b}", "001B"), ("\u{a0}", "00A0"), ("\u{200e}", "200E"), ("\u{feff}", "FEFF"))
+  line = each("pad b GND{hidden} rect 9 0 1 1", "trace GND{hidden} 1 9 0 9 9")
+  with_files("pad a GND rect 0 0 1 1\n{line}", "", "", () => {
+    expect run_command(command)
+      == refused(1, "board:2: a name can't have the hidden character U+{code}")
+  })
+}
+
 test "a comment that ends with a CR doesn't hide the neighbour on the next line" with scenarios {
   with_files("pad a A rect 0 0 1 1\n# added later\rpad b B rect 1.1 0 1 1\n", "", "", () => {
     expect run_command(command) == printed([
