@@ -1,9 +1,20 @@
 // A board's copper: its nets, and the pads and traces that belong to them.
 import idmap { Groups, Id, IdMap, NamedIdMap }
+import unicode
 import ./geometry { Shape, Stroke }
 
-pub data Net { name: Text }
-pub data Pad { name: Text, shape: Shape }
+// A name can be printed as it is, and copied from the report into the log.
+pub type Name = Text where hidden_char(it) is none
+
+// The first character that a person couldn't see, or that a terminal would act on.
+pub fn hidden_char(word: Str) -> Char? {
+  word.chars.first_where(
+    c => c.is_unsafe_to_print() or c.is_space() or unicode.is_default_ignorable(c)
+  )
+}
+
+pub data Net { name: Name }
+pub data Pad { name: Name, shape: Shape }
 
 pub type NetId = Id<Net>
 pub type PadId = Id<Pad>
