@@ -23,6 +23,6 @@
 - Pads lie along the axes. There are no rotated pads, arcs or poured areas, so those have to be given as traces and rectangles that cover them.
 - A number is never rounded: one with more than six decimals is refused. So is one beyond a kilometre, which keeps the arithmetic exact. A size must be more than 0, but the clearance may be 0.
 - Names are case-sensitive. Nets are printed in the byte order of their names, and a missing measurement between two nets is listed under both. The suggested pads are the first of each net in the board's file, and may be off the route.
-- A control character in a name is printed as U+FFFD, so the report's spelling of such a pad can't be copied into the log.
+- A name is refused if it has a character that can't be seen, such as a control character, a no-break space, a direction mark or a zero-width joiner. Letters that only look alike still make different names.
 - A line, and so a comment, ends at any of Unicode's line breaks: LF, CR LF, CR, a vertical tab, a form feed, U+0085, U+2028 or U+2029. Each counts in a message's line number.
 - `--out` is refused if it names one of the inputs.

@@ -66,7 +66,7 @@ pub fn Board.new() -> Board {
 }
 
 // Returns false if the board already has a pad with this name, even on the same net.
-pub fn Board.add_pad(edit self, name: Str, net_name: Str, shape: Shape) -> Bool {
+pub fn Board.add_pad(edit self, name: Name, net_name: Name, shape: Shape) -> Bool {
   claim result == ((old @pads).find(name) is none)
 
   claim if not result { identical(self, old self) }
@@ -86,7 +86,7 @@ pub fn Board.add_pad(edit self, name: Str, net_name: Str, shape: Shape) -> Bool 
   true
 }
 
-pub fn Board.add_trace(edit self, net_name: Str, stroke: Stroke) {
+pub fn Board.add_trace(edit self, net_name: Name, stroke: Stroke) {
   claim @has_grown_by(old self, net_name, :stroke(stroke))
   claim identical(@pads, old @pads) and identical(@net_pads, old @net_pads)
 

@@ -2,7 +2,7 @@
 //
 //     pad R1.1 VCC rect 10 5 1.2 0.8
 //     trace VCC 0.25 10 5 14 5 16 7
-import ./board { Board, Piece }
+import ./board { Board, Name, Piece, hidden_char }
 import ./geometry { Length, Point, Rectangle, Segment, Shape, Stroke }
 import ./lines { Problem, read_length, read_offset, lines_of, words_of }
 
@@ -76,19 +76,30 @@ fn add_row(edit board: Board, words: [Str]) {
   match words {
     [] => {}
     ["pad", name, net, _, _, _, _, ..] => {
-      if not board.add_pad(name, net, read_pad_shape(words[3..])) {
+      if not board.add_pad(read_name(name), read_name(net), read_pad_shape(words[3..])) {
         fail Problem { message: "there is already a pad {name}" }
       }
     }
     ["pad", ..] => fail Problem { message: "expected pad NAME NET SHAPE X Y SIZE..." }
     ["trace", net, width, _, _, _, _, ..] =>
-      add_strokes(edit board, net, read_strokes(width, words[3..]))
+      add_strokes(edit board, read_name(net), read_strokes(width, words[3..]))
     ["trace", ..] => fail Problem { message: "expected trace NET WIDTH X Y X Y..." }
     else => fail Problem { message: "expected pad or trace, but found {words[0]}" }
   }
 }
 
-fn add_strokes(edit board: Board, net_name: Str, strokes: [Stroke]) {
+fn read_name(word: Str) -> Name {
+  claim if succeeds { result == word }
+
+  if hidden_char(word) is some(hidden) {
+    code = Int(hidden).hex(4).upper_ascii()
+    fail Problem { message: "a name can't have the hidden character U+{code}" }
+  }
+
+  word
+}
+
+fn add_strokes(edit board: Board, net_name: Name, strokes: [Stroke]) {
   claim has_grown_by_strokes(board, old board, net_name, strokes)
 
   for index, stroke in strokes {

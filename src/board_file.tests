@@ -40,6 +40,11 @@ test "a pad can't be on two nets, or be listed twice" {
     == "3: there is already a pad a"
 }
 
+test "a name may have any visible characters" {
+  name = each("~\{CS}", "+3V3", "/io/D[0]", "10µA", "e\u{301}", "电源")
+  expect refusal("pad {name} {name} round 0 0 1\ntrace {name} 1 0 0 1 1") == "accepted"
+}
+
 test "a bad line is refused with its reason" {
   expect refusal("via a") == "1: expected pad or trace, but found via"
   expect refusal("pad a round 0 0 1") == "1: expected pad NAME NET SHAPE X Y SIZE..."

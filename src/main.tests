@@ -50,14 +50,14 @@ test "a measurement off the route counts, with a warning" with scenarios {
   })
 }
 
-test "a net with no pads is named, with its control characters replaced" with scenarios {
-  with_files("pad a A round 0 0 1\ntrace B\u{1b} 1 0 1 5 1", "", "", () => {
+test "a net with no pads is named" with scenarios {
+  with_files("pad a A round 0 0 1\ntrace B 1 0 1 5 1", "", "", () => {
     expect run_command(command) == printed([
       "2 of 2 nets still need a measurement:",
       "A",
-      "  short to B\u{fffd}: B\u{fffd} has no pad to probe",
-      "B\u{fffd}",
-      "  short to A: B\u{fffd} has no pad to probe",
+      "  short to B: B has no pad to probe",
+      "B",
+      "  short to A: B has no pad to probe",
     ])
   })
 }

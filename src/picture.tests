@@ -81,8 +81,10 @@ test "the heading and the legend count the nets as the model does" (sample: Samp
 }
 
 test "a net's name can't add markup" {
-  svg = draw("pad a <script>&\u{1} round 0 0 1")
-  expect svg.contains("&lt;script&gt;&amp;") and not svg.contains("<script") and not svg.has(1)
+  svg = draw("pad a <script>&\u{ffff} round 0 0 1")
+  expect svg.contains("&lt;script&gt;&amp;")
+    and not svg.contains("<script")
+    and not svg.contains("\u{ffff}")
 }
 
 test "an empty, tiny or huge board has a finite picture" {

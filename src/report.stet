@@ -1,14 +1,11 @@
 // The text that lists the nets which still need a measurement.
-import printf
 import ./board { Board, NetId, PadId }
 import ./coverage { Coverage }
 import ./needs { Need, Short, needs }
 import ./probing { Measurement }
 
 pub fn report(board: Board, nets: [Coverage], route: [PadId], log: [Measurement]) -> Text {
-  report_lines(board, nets, route, log)
-    .map(line => "{printf.replace_control_chars(line)}\n")
-    .join("")
+  report_lines(board, nets, route, log).map(line => "{line}\n").join("")
 }
 
 fn report_lines(board: Board, nets: [Coverage], route: [PadId], log: [Measurement]) -> List<Text> {
