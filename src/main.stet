@@ -72,17 +72,29 @@ fn run(options: Options) {
   // The picture and the report show the assessment of the board and the log that were read.
   claim before assess(board, _, log) {
     (last read_board returned read_in and identical(read_in, board))
-      and last read_log(_, _) returned entries
+      and last read_log(_, logged) returned entries
+      and identical(logged, board)
       and entries == log
   }
 
-  claim before picture(_, _, nets, route) {
-    (last assess returned found and identical(found, nets))
-      and last read_route returned stops
+  claim before picture(board, clearance, nets, route) {
+    (last assess(assessed, used, _) returned found
+        and identical(found, nets)
+        and identical(assessed, board)
+        and used == clearance)
+      and last read_route(_, routed) returned stops
+      and identical(routed, board)
       and stops == route
   }
 
-  claim before report(_, nets, _, _) { last assess returned found and identical(found, nets) }
+  claim before report(board, nets, route, log) {
+    (last assess(assessed, _, entries) returned found
+        and identical(found, nets)
+        and identical(assessed, board)
+        and entries == log)
+      and last read_route returned stops
+      and stops == route
+  }
 
   // The clearance is the one that was asked for.
   claim before assess(_, clearance, _) {

@@ -119,6 +119,16 @@ test "a bad argument exits with 2" with scenarios {
   })
 }
 
+test "the saved picture has the board's coverage, the clearance and the route" with scenarios {
+  with_files(row, "c b a1", "b c", () => {
+    expect run_command(command).exit_code == 0
+    svg = read_file("out.svg") else panic("the picture was saved")
+    expect svg.starts_with("<svg ") and svg.ends_with("</svg>\n")
+    expect svg.contains(">1 of 3 short-covered at a clearance of 0.2 mm, and 2 open-covered<")
+    expect svg.count(`class="stop"`) == 3 and svg.contains("Stop 3: a1<")
+  })
+}
+
 test "the picture is saved whole or not at all" with scenarios {
   with_files(row, "b c", "b c", () => {
     write_file("out.svg", "an older picture")
