@@ -53,6 +53,16 @@ pub type Offset = Int where -max_length <= it <= max_length
 
 // A number with more decimals is refused, since rounding it could hide a neighbour.
 pub fn read_offset(word: Str) -> Offset {
+  // It's the number that's written, and any number up to a kilometre is accepted.
+  claim match Millimetres.read(word) {
+    some(written) => if -1_000_000_000_000 <= written.units <= 1_000_000_000_000 {
+      succeeds and result * 1_000_000 == written.units * units_per_mm
+    } else {
+      fails
+    }
+    none => fails
+  }
+
   // So half of any size is exact.
   claim if succeeds { result % 2 == 0 }
 

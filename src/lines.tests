@@ -33,3 +33,12 @@ test "each line is read with just its own words, however it ends" (file: List<Li
 
   expect found == file.map(line => line.words.map(word => "{word.spelling}"))
 }
+
+type Nanometres = Int where 0 <= it <= 1_000_000_000_000
+
+test "a number is read to its last decimal" (nanometres: Nanometres) {
+  written = "{nanometres / 1_000_000}.{(nanometres % 1_000_000).zero_pad(6)}"
+  expect read_offset(written) == 2 * nanometres
+  expect read_offset("-{written}") == -2 * nanometres
+  expect read_offset("{written}1") fails Problem { .. }
+}
