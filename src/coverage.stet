@@ -49,7 +49,8 @@ pub spec fn are_islands(board: Board, log: [Measurement], net: NetId, islands: [
 pub fn assess(board: Board, clearance: Length, log: [Measurement]) -> List<Coverage> {
   require every entry in log { board.pads.has(entry.first) and board.pads.has(entry.second) }
 
-  // No net is left out.
+  // No net is left out, and none is counted twice.
+  claim result.size == board.nets.by_id.size()
   claim every net: NetId {
     if board.nets.has(net) {
       any coverage in result { coverage.net == net }
