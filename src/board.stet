@@ -61,6 +61,7 @@ pub type Board {
 
 pub fn Board.new() -> Board {
   claim every piece: Piece { not result.has_piece(piece) }
+  claim every name: Text { result.pads.find(name) is none }
 
   Board {}
 }
@@ -74,6 +75,11 @@ pub fn Board.add_pad(edit self, name: Name, net_name: Name, shape: Shape) -> Boo
   // The new pad has the name, the net and the shape that were given, and is the only new copper.
   claim if result { @has_pad(name, net_name, shape) }
   claim if result { @has_grown_by(old self, net_name, shape) }
+
+  // No other name becomes a pad's.
+  claim every other: Text {
+    if other != name { @pads.find(other) == (old @pads).find(other) }
+  }
 
   // No pad is ever moved to another net.
   claim every pad: PadId {

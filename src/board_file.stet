@@ -42,9 +42,21 @@ spec fn matches_lines(board: Board, file_lines: [Str]) -> Bool {
   }
 }
 
+spec fn names_pad(row: [Str], name: Str) -> Bool { row is ["pad", named, ..] and named == name }
+
+// Each pad of the board has a line of its own.
+spec fn has_no_other_pads(board: Board, file_lines: [Str]) -> Bool {
+  every name: Text {
+    if board.pads.find(name) is not none {
+      any line in file_lines { names_pad(words_of(line), name) }
+    }
+  }
+}
+
 pub fn read_board(text: Str) -> Board {
   // Each net has just the copper that the file gives it, and each pad has its line's name and net.
   claim if succeeds { matches_lines(result, lines_of(text)) }
+  claim if succeeds { has_no_other_pads(result, lines_of(text)) }
 
   var board = Board.new()
   spec var done = 0
@@ -52,6 +64,7 @@ pub fn read_board(text: Str) -> Board {
     // The board matches the lines that have been read, and these words are the next line's.
     invariant 0 <= done <= lines_of(text).size
     invariant matches_lines(board, lines_of(text)[..done])
+    invariant has_no_other_pads(board, lines_of(text)[..done])
 
     prove done < lines_of(text).size and words == words_of(lines_of(text)[done])
     add_row(edit board, words)
@@ -64,6 +77,12 @@ pub fn read_board(text: Str) -> Board {
 fn add_row(edit board: Board, words: [Str]) {
   claim if succeeds { was_read(board, words) }
   claim if succeeds { keeps_pads(board, old board) }
+  claim every name: Text {
+    if board.pads.find(name) is not none {
+      (old board).pads.find(name) is not none or names_pad(words, name)
+    }
+  }
+
   claim if succeeds {
     every net: Text {
       every shape: Shape {
@@ -101,9 +120,11 @@ fn read_name(word: Str) -> Name {
 
 fn add_strokes(edit board: Board, net_name: Name, strokes: [Stroke]) {
   claim has_grown_by_strokes(board, old board, net_name, strokes)
+  claim identical(board.pads, (old board).pads)
 
   for index, stroke in strokes {
     invariant has_grown_by_strokes(board, old board, net_name, strokes[..index])
+    invariant identical(board.pads, (old board).pads)
 
     board.add_trace(net_name, stroke)
   }
