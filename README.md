@@ -16,7 +16,7 @@ Two nets are *neighbours* if the gap between their copper is at most the clearan
 
 In the picture, a net is green if it's covered for both, blue for shorts only, yellow for opens only and orange for neither. A short-covered net has a tick on each pad. The route has a dot at each stop, and goes from white to violet. In a browser, point at copper to see its net, or at a dot to see its pad.
 
-The exit code is 0 even if nets still need a measurement. It's 1 for a bad line in a file, 2 for a bad argument or a file that can't be read, and 3 if the output couldn't be written.
+The exit code is 0 even if nets still need a measurement. It's 1 for a bad line in a file, 2 for a bad argument or a file that can't be read, and 3 if the output couldn't be written. If the report is piped to a command that stops reading, such as `head`, it can be 141.
 
 ## The files
 Words are separated by spaces or tabs, and a word that starts with `#` begins a comment. Lengths are in millimetres, with up to six decimals, and y points up.
@@ -36,25 +36,28 @@ The **log** has one measurement on each line, as the names of its two pads. Pads
 These hold for all inputs, in any run that doesn't panic or run out of memory.
 
 **Reading the files**
-- A board that's accepted gives each net just the copper that its lines describe, with their centres, sizes and bends. No line is skipped unless it's blank or a comment. Turning a number such as `0.25` into a length is only tested, and so is which boards are refused.
-- Every pad and trace belongs to exactly one net. Each pad has the name and the net on its line, and adding one never moves another.
+
+Splitting a file into lines is only tested, and these start from its lines.
+- A board that's accepted gives each net just the copper that its lines describe, with their centres, sizes and bends. No line is skipped unless it's blank or a comment. Which boards are refused is only tested.
+- A length is just the decimal number that Stet's library reads from its word, and one up to a kilometre is never rounded.
+- Every pad and trace belongs to exactly one net. Each pad has the name and the net on its line, the board has no other pads, and adding one never moves another.
 - The route's stops and the log's measurements are those in their files, in order, with none added or dropped. A route is accepted exactly when all its pads are on the board, and a log when each line names two different pads that are.
 
 **Coverage**
 - Two nets are neighbours exactly when some point of one's copper is within the clearance of some point of the other's. That's stated for points with rational coordinates, and with none of the code's distance formulas, which never overflow.
 - If A is a neighbour of B, then B is a neighbour of A.
-- Every net is assessed. It's short-covered exactly when the log has a measurement between it and each of its neighbours, and its list of unmeasured neighbours is exact too.
+- Every net is assessed, once. It's short-covered exactly when the log has a measurement between it and each of its neighbours, and its list of unmeasured neighbours is exact too.
 - A net is open-covered exactly when measurements between its own pads join them all, directly or in a chain.
 
 **The report and the picture**
 - The report lists a net exactly when it isn't covered for both shorts and opens, and has a line for each measurement that it needs. The wording of the lines, and joining them into one text, are only tested.
 - Once those measurements are added to the log, every net is open-covered, and has been measured against each neighbour unless one of the two has no pad.
-- The nets that are chosen for ticks are just the short-covered ones. Each gets a tick for every pad, and at least one, and no tick is drawn for another net's copper. The kind of colour that's chosen for a net matches its coverage. Writing the ticks and colours into the SVG is only tested.
-- The command assesses the board and the log that it read, at the clearance that it was given. If it succeeds, it has passed the picture of that assessment to be saved, and has printed the report. That each file is read from the right argument is only tested.
+- The nets that are chosen for ticks are just the short-covered ones. Each gets a tick for every pad, and at least one, and no tick is chosen for another net's copper. The kind of colour that's chosen for a net matches its coverage. Where a tick lands, and writing the ticks and colours into the SVG, are only tested.
+- The command assesses the board and the log that it read, at the clearance that it was given. The picture and the report are made from that assessment, with the same board, clearance, route and log. If it succeeds, it has passed the picture to be saved, and has printed the report. That each file is read from the right argument, and the saving itself, are only tested.
 
 ## What's only tested
 Most of these are compared with a plain model, on generated boards that have traces, pads of each shape and nets without pads.
 - The report's text and order, and its warning about pads that are off the route.
-- The SVG: where the copper, the ticks and the route are drawn, the colours, the labels and the counts in the heading.
-- Reading numbers, the messages and exit codes for bad input, and that the picture is saved whole or not at all, and never over an input.
-- A board of 22,500 nets and 45,000 pads, which takes about a second.
+- The SVG: where the copper and the route are drawn, that each tick lies wholly on its own copper, the colours, the labels and the counts in the heading.
+- Line breaks, names with hidden characters, the messages and exit codes for bad input, and that the picture is saved whole or not at all, and never over an input.
+- A grid of 22,500 nets and 45,000 pads, which takes about a second. NOTES.md has the layouts that are slower.
