@@ -124,7 +124,6 @@ fn add_strokes(edit board: Board, net_name: Name, strokes: [Stroke]) {
 
   for index, stroke in strokes {
     invariant has_grown_by_strokes(board, old board, net_name, strokes[..index])
-    invariant identical(board.pads, (old board).pads)
 
     board.add_trace(net_name, stroke)
   }

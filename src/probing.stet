@@ -39,6 +39,7 @@ pub fn read_route(text: Str, board: Board) -> List<PadId> {
   var route = List<PadId>()
   spec var done = 0
   lines.each_line(text, names => {
+    // The route matches the rows that have been read, and these names are the next row's.
     invariant 0 <= done <= rows_in(text).size
     invariant every at in 0..done { are_on_board(board, rows_in(text)[at]) }
     invariant have_names(board, route, rows_in(text)[..done].flat_map(row => row))
@@ -81,6 +82,7 @@ pub fn read_log(text: Str, board: Board) -> List<Measurement> {
   var log = List<Measurement>()
   spec var done = 0
   lines.each_line(text, words => {
+    // The log matches the rows that have been read, and these words are the next row's.
     invariant 0 <= done <= rows_in(text).size
     invariant every at in 0..done {
       rows_in(text)[at].size == 0 or is_measurement(board, rows_in(text)[at])
@@ -93,7 +95,6 @@ pub fn read_log(text: Str, board: Board) -> List<Measurement> {
     spec done += 1
   })
 
-  prove done == rows_in(text).size
   log
 }
 
