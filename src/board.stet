@@ -1,4 +1,4 @@
-// A board's copper: its nets, and the pads and traces that belong to them.
+// A board's copper: its nets, and the pads, traces and vias that belong to them.
 import idmap { Groups, Id, IdMap, NamedIdMap }
 import unicode
 import ./geometry { Shape, Stroke }
@@ -16,17 +16,19 @@ pub fn hidden_char(word: Str) -> Char? {
 pub data Net { name: Name }
 pub data Pad { name: Name, shape: Shape }
 
+// Copper that can't be probed: a via, or one straight run of a trace.
+pub data Track { stroke: Stroke, is_via: Bool }
+
 pub type NetId = Id<Net>
 pub type PadId = Id<Pad>
-pub type TraceId = Id<Stroke>
+pub type TrackId = Id<Track>
 
 pub type Board {
   pub readonly nets: NamedIdMap<Text, Net> = NamedIdMap.new(),
   pub readonly pads: NamedIdMap<Text, Pad> = NamedIdMap.new(),
-  // Each straight run of a trace is stored by itself.
-  pub readonly traces: IdMap<Stroke> = IdMap.new(),
+  pub readonly tracks: IdMap<Track> = IdMap.new(),
   pub readonly net_pads: Groups<Net, Pad> = Groups.new(),
-  pub readonly net_traces: Groups<Net, Stroke> = Groups.new(),
+  pub readonly net_tracks: Groups<Net, Track> = Groups.new(),
 }
   // Every pad belongs to exactly one net of the board, since a group's member has only one owner.
   claim @net_pads.joins(@nets.by_id, @pads.by_id)
@@ -34,10 +36,10 @@ pub type Board {
     if @pads.has(pad) { @net_pads.owner_of(pad) is not none }
   }
 
-  // So does every trace.
-  claim @net_traces.joins(@nets.by_id, @traces)
-  claim every trace: TraceId {
-    if @traces.has(trace) { @net_traces.owner_of(trace) is not none }
+  // So does every track.
+  claim @net_tracks.joins(@nets.by_id, @tracks)
+  claim every track: TrackId {
+    if @tracks.has(track) { @net_tracks.owner_of(track) is not none }
   }
 
   // A pad or a net is found by the name that it shows, and by no other.
@@ -55,7 +57,7 @@ pub type Board {
   // Every net has some copper to draw and to mark.
   claim every net: NetId {
     if @nets.has(net) {
-      @net_pads.members_of(net).size + @net_traces.members_of(net).size > 0
+      @net_pads.members_of(net).size + @net_tracks.members_of(net).size > 0
     }
   }
 
@@ -92,12 +94,12 @@ pub fn Board.add_pad(edit self, name: Name, net_name: Name, shape: Shape) -> Boo
   true
 }
 
-pub fn Board.add_trace(edit self, net_name: Name, stroke: Stroke) {
-  claim @has_grown_by(old self, net_name, :stroke(stroke))
+pub fn Board.add_track(edit self, net_name: Name, track: Track) {
+  claim @has_grown_by(old self, net_name, :stroke(track.stroke))
   claim identical(@pads, old @pads) and identical(@net_pads, old @net_pads)
 
   net = @nets.find_or_add_by(net_name, _ => Net { name: net_name })
-  @net_traces.put(net, @traces.add(stroke))
+  @net_tracks.put(net, @tracks.add(track))
 }
 
 pub fn Board.net_of(self, pad: PadId) -> NetId {
@@ -111,7 +113,7 @@ pub fn Board.in_name_order(self, nets: [NetId]) -> List<NetId> {
   nets.sorted_by(net => @nets.at(net).name[..])
 }
 
-// A pad or a trace.
+// A pad or a track.
 pub data Piece { net: NetId, shape: Shape }
 
 pub spec fn Board.has_piece(self, piece: Piece) -> Bool {
@@ -120,10 +122,10 @@ pub spec fn Board.has_piece(self, piece: Piece) -> Bool {
       and @pads.get(pad) is some(found)
       and found.shape == piece.shape
   })
-    or (any trace: TraceId {
-      @net_traces.owner_of(trace) == piece.net
-        and piece.shape is :stroke(stroke)
-        and @traces.get(trace) == stroke
+    or (any track: TrackId {
+      @net_tracks.owner_of(track) == piece.net
+        and @tracks.get(track) is some(found)
+        and piece.shape == :stroke(found.stroke)
     })
 }
 
@@ -156,10 +158,10 @@ pub fn Board.copper(self) -> List<Piece> {
   }
 
   pads = @pads.by_id.ids().map(pad => Piece { net: @net_of(pad), shape: @pads.at(pad).shape })
-  traces = @traces.ids().map(trace => Piece {
-    net: @net_traces.owner_of(trace) else panic("every trace has a net"),
-    shape: :stroke(@traces.at(trace)),
+  tracks = @tracks.ids().map(track => Piece {
+    net: @net_tracks.owner_of(track) else panic("every track has a net"),
+    shape: :stroke(@tracks.at(track).stroke),
   })
 
-  pads + traces
+  pads + tracks
 }

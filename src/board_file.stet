@@ -2,9 +2,12 @@
 //
 //     pad R1.1 VCC rect 10 5 1.2 0.8
 //     trace VCC 0.25 10 5 14 5 16 7
-import ./board { Board, Name, Piece, hidden_char }
+//     via VCC 16 7 0.6
+import ./board { Board, Name, Piece, Track, hidden_char }
 import ./geometry { Length, Point, Rectangle, Segment, Shape, Stroke }
 import ./lines { Problem, read_length, read_offset, lines_of, words_of }
+
+const via_usage = "expected via NET X Y DIAMETER"
 
 // The row gives the named net a piece of copper with this shape.
 spec fn gives(row: [Str], net: Str, shape: Shape) -> Bool {
@@ -15,6 +18,8 @@ spec fn gives(row: [Str], net: Str, shape: Shape) -> Bool {
       and shape is :stroke(stroke)
       and read_strokes(width, row[3..]) returns strokes
       and strokes.has(stroke)
+    ["via", named, _, ..] =>
+      named == net and read_via(row[2..]) returns stroke and shape == :stroke(stroke)
     else => false
   }
 }
@@ -23,13 +28,14 @@ spec fn has_copper(board: Board, net_name: Str, shape: Shape) -> Bool {
   board.nets.find(net_name) is some(net) and board.has_piece(Piece { net, shape })
 }
 
-// The row is blank, a trace, or a pad that's on the board with its name, net and shape.
+// The row is blank, a trace, a via, or a pad that's on the board with its name, net and shape.
 spec fn was_read(board: Board, row: [Str]) -> Bool {
   match row {
     [] => true
     ["pad", name, net, _, ..] =>
       read_pad_shape(row[3..]) returns shape and board.has_pad(name, net, shape)
     ["trace", _, width, _, _, _, _, ..] => read_strokes(width, row[3..]) returns _
+    ["via", _, _, ..] => read_via(row[2..]) returns _
     else => false
   }
 }
@@ -103,7 +109,10 @@ fn add_row(edit board: Board, words: [Str]) {
     ["trace", net, width, _, _, _, _, ..] =>
       add_strokes(edit board, read_name(net), read_strokes(width, words[3..]))
     ["trace", ..] => fail Problem { message: "expected trace NET WIDTH X Y X Y..." }
-    else => fail Problem { message: "expected pad or trace, but found {words[0]}" }
+    ["via", net, _, ..] =>
+      board.add_track(read_name(net), Track { stroke: read_via(words[2..]), is_via: true })
+    ["via", ..] => fail Problem { message: via_usage }
+    else => fail Problem { message: "expected pad, trace or via, but found {words[0]}" }
   }
 }
 
@@ -125,7 +134,7 @@ fn add_strokes(edit board: Board, net_name: Name, strokes: [Stroke]) {
   for index, stroke in strokes {
     invariant has_grown_by_strokes(board, old board, net_name, strokes[..index])
 
-    board.add_trace(net_name, stroke)
+    board.add_track(net_name, Track { stroke, is_via: false })
   }
 }
 
@@ -180,8 +189,8 @@ fn read_pad_shape(words: [Str]) -> Shape {
   }
 
   match words {
-    ["round", x, y, diameter] => oval(read_outline(x, y, diameter, diameter))
-    ["oval", x, y, width, height] => oval(read_outline(x, y, width, height))
+    ["round", x, y, diameter] => :stroke(oval(read_outline(x, y, diameter, diameter)))
+    ["oval", x, y, width, height] => :stroke(oval(read_outline(x, y, width, height)))
     ["rect", x, y, width, height] => :rectangle(read_outline(x, y, width, height))
     else => fail Problem {
       message: "expected round X Y DIAMETER, oval X Y WIDTH HEIGHT or rect X Y WIDTH HEIGHT",
@@ -189,13 +198,24 @@ fn read_pad_shape(words: [Str]) -> Shape {
   }
 }
 
+fn read_via(words: [Str]) -> Stroke {
+  claim if succeeds {
+    words is [x, y, size]
+      and is_oval(:stroke(result))
+      and has_outline(:stroke(result), x, y, size, size)
+  }
+
+  [x, y, diameter] = words else fail Problem { message: via_usage }
+  oval(read_outline(x, y, diameter, diameter))
+}
+
 // The largest shape with round ends that fits in the outline.
-fn oval(outline: Rectangle) -> Shape {
+fn oval(outline: Rectangle) -> Stroke {
   Rectangle { low, high } = outline
   radius = min(high.x - low.x, high.y - low.y) / 2
   from = Point { x: low.x + radius, y: low.y + radius }
   to = Point { x: high.x - radius, y: high.y - radius }
-  :stroke(Stroke { line: Segment { from, to }, radius })
+  Stroke { line: Segment { from, to }, radius }
 }
 
 fn read_outline(x: Str, y: Str, width: Str, height: Str) -> Rectangle {

@@ -27,6 +27,7 @@ test "each shape has the size that its line gives" {
     ("pad a A oval 0 0 6 2", "pad b B round -5 4 1", "3.5"),
     ("pad a A oval 0 0 2 6", "pad b B round 3 6 1", "3.5"),
     ("pad a A round 0 0 0.000001", "pad b B round 1 0 0.000001", "0.999999"),
+    ("via A 0 0 2", "via B 3 4 1", "3.5"),
     ("trace A 0.5 0 0 10 0", "trace B 0.3 5 1 5 9", "0.6"),
     ("pad a A oval -1e6 1e6 1e6 1e6", "pad b B rect 1e6 1e6 1e6 1e6", "1000000"),
   )
@@ -46,7 +47,11 @@ test "a name may have any visible characters" {
 }
 
 test "a bad line is refused with its reason" {
-  expect refusal("via a") == "1: expected pad or trace, but found via"
+  expect refusal("arc a") == "1: expected pad, trace or via, but found arc"
+  expect refusal(each("via", "via a", "via A 0 0", "via A 0 0 1 1"))
+    == "1: expected via NET X Y DIAMETER"
+  expect refusal("via A 0 0 0") == "1: a size must be more than 0"
+  expect refusal("via A\u{a0} 0 0 1") == "1: a name can't have the hidden character U+00A0"
   expect refusal("pad a round 0 0 1") == "1: expected pad NAME NET SHAPE X Y SIZE..."
   expect refusal("pad a A rect 0 0 1").starts_with("1: expected round X Y DIAMETER, oval")
   expect refusal("pad a A round 0 0 0") == "1: a size must be more than 0"
@@ -67,8 +72,8 @@ test "damaged input is read or refused, without a panic" (position: u16, new_byt
 
 test "a trace follows each of its bends" {
   board = read_board("trace A 1 0 0  4 0  4 3  -2 3  -2 9  5 8  5 7")
-  ends = board.traces.values.map(
-    stroke => [stroke.line.from, stroke.line.to]
+  ends = board.tracks.values.map(
+    track => [track.stroke.line.from, track.stroke.line.to]
       .map(end => "{end.x / geometry.units_per_mm},{end.y / geometry.units_per_mm}")
       .join(" ")
   )

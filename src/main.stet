@@ -12,7 +12,7 @@ import ./report { report }
 
 // Shows which nets a flying-probe program tests for shorts and opens.
 data Options {
-  board: cli.File,  // the pads and traces
+  board: cli.File,  // the pads, traces and vias
   route: cli.File,  // the pads that the probe visits, in order
   log: cli.File,    // the pairs of pads that were measured
   clearance: Text,  // nets this close, in millimetres, are neighbours

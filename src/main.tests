@@ -62,6 +62,23 @@ test "a net with no pads is named" with scenarios {
   })
 }
 
+test "a via makes neighbours, and needs no open test" with scenarios {
+  board = """
+    pad on layers round 0 0 1
+    pad to via round 10 0 1
+    via via 1 0 0.6
+    """
+  with_files(board, "on to", "", () => {
+    expect run_command(command) == printed([
+      "2 of 2 nets still need a measurement:",
+      "layers",
+      "  short to via: measure on to",
+      "via",
+      "  short to layers: measure to on",
+    ])
+  })
+}
+
 // The report would ask to measure two pads that look alike, and that the log can't name that way.
 test "a pad whose name can't be printed is refused" with scenarios {
   with_files("pad a\u{1} A rect 0 0 1 1\npad a\u{2} B rect 1.1 0 1 1", "", "", () => {

@@ -17,6 +17,7 @@ type Form =
   | rect(half_width: Half, half_height: Half)
   | oval(half_width: Half, half_height: Half)
   | trace(radius: Half, first: Leg, more: MoreLegs)
+  | via(radius: Half)
 
 // One line of the board's file.
 data Item { net: Name, x: Place, y: Place, form: Form }
@@ -47,10 +48,11 @@ pub fn spread_job(seed: u64) -> Job {
 
 fn random_form(edit rng: random.Rng) -> Form {
   (first, second) = (1 + rng.below(5), 1 + rng.below(5))
-  match rng.below(4) {
+  match rng.below(5) {
     0 => :round(first)
     1 => :rect(first, second)
     2 => :oval(first, second)
+    3 => :via(first)
     else => {
       leg = random_leg(edit rng)
       :trace(first, leg, List.filled_by(rng.below(3), _ => random_leg(edit rng)))
@@ -70,6 +72,7 @@ fn Item.line(self, index: Int) -> Text {
     :round(radius) => "{pad} round {centre} {mm(2 * radius)}"
     :rect(width, height) => "{pad} rect {centre} {mm(2 * width)} {mm(2 * height)}"
     :oval(width, height) => "{pad} oval {centre} {mm(2 * width)} {mm(2 * height)}"
+    :via(radius) => "via {@net.name} {centre} {mm(2 * radius)}"
     :trace(radius, first, more) => {
       var line = "trace {@net.name} {mm(2 * radius)} {centre}", x: Int = @x, y: Int = @y
       for leg in [first] + more {
@@ -95,7 +98,7 @@ pub fn Job.clearance_text(self) -> Text { mm(@clearance) }
 fn Job.pads(self) -> List<Int> {
   List
     .filled_by(@items.size, index => Int(index))
-    .filter(index => @items[index].form is not :trace(_, _, _))
+    .filter(index => @items[index].form is :round(_) | :rect(_, _) | :oval(_, _))
 }
 
 pub fn Job.pads_of(self, net: Name) -> List<Int> { @pads().filter(pad => @items[pad].net == net) }
@@ -137,7 +140,7 @@ pub data Blob { x: Int, y: Int, half_width: Int = 0, half_height: Int = 0, radiu
 fn Item.blobs(self) -> List<Blob> {
   var x = 2 * @x, y = 2 * @y
   match @form {
-    :round(radius) => [Blob { x, y, radius: 2 * radius }]
+    :round(radius) | :via(radius) => [Blob { x, y, radius: 2 * radius }]
     :rect(width, height) => [Blob { x, y, half_width: 2 * width, half_height: 2 * height }]
     :oval(width, height) => {
       radius = 2 * min(width, height)
@@ -174,6 +177,10 @@ pub fn Job.runs_of(self, net: Name) -> List<(Blob, Blob)> {
   }
 
   runs
+}
+
+pub fn Job.vias_of(self, net: Name) -> List<Blob> {
+  @items.filter(item => item.net == net and item.form is :via(_)).flat_map(item => item.blobs())
 }
 
 pub fn Job.blobs_of(self, net: Name) -> List<Blob> {

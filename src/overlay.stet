@@ -1,6 +1,6 @@
 // What's drawn over the copper. It's all sized by the pads, so that it doesn't bury a dense board.
 import markup
-import ./board { Board, NetId, PadId, TraceId }
+import ./board { Board, NetId, PadId, Track, TrackId }
 import ./coverage { Coverage }
 import ./palette { css, route_colour }
 import ./view { Frame, Spot, View, px }
@@ -47,12 +47,12 @@ fn hop(from: Spot, to: Spot, colour: Str, width: F64) -> Html {
 }
 
 // The copper that a tick is drawn on.
-pub type Ticked = pad(PadId) | trace(TraceId)
+pub type Ticked = pad(PadId) | track(TrackId)
 
 pub spec fn Ticked.is_on(self, board: Board, net: NetId) -> Bool {
   match self {
     :pad(pad) => board.net_pads.owner_of(pad) == net
-    :trace(trace) => board.net_traces.owner_of(trace) == net
+    :track(track) => board.net_tracks.owner_of(track) == net
   }
 }
 
@@ -66,7 +66,7 @@ spec fn Mark.is_right(self, board: Board) -> Bool {
     and every target in @targets { target.is_on(board, @net) }
 }
 
-// Marks each pad of a short-covered net with a tick, or its first trace if it has no pads.
+// Marks each pad of a short-covered net with a tick, or its first track if it has no pads.
 fn choose_marks(board: Board, nets: [Coverage]) -> List<Mark> {
   // The marked nets are the short-covered ones, and no others.
   claim result.map(mark => mark.net)
@@ -86,7 +86,7 @@ fn mark_of(board: Board, net: NetId) -> Mark {
 
   Mark {
     net,
-    targets: board.net_traces.members_of(net).first_items(1).map(trace => Ticked.trace(trace)),
+    targets: board.net_tracks.members_of(net).first_items(1).map(track => Ticked.track(track)),
   }
 }
 
@@ -108,8 +108,9 @@ fn draw_mark(board: Board, view: View, mark: Mark) -> Html {
 pub fn tick_on(board: Board, view: View, target: Ticked) -> Html {
   match target {
     :pad(pad) => corner_tick(pad_frame(board, view, pad))
-    :trace(trace) => {
-      stroke = board.traces.at(trace)
+    :track(track) => {
+      Track { stroke, is_via } = board.tracks.at(track)
+      if is_via { return corner_tick(view.frame(:stroke(stroke))) }
       tick(view.spot(stroke.line.from), min(view.pixels(stroke.radius), 9.0))
     }
   }

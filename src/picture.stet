@@ -67,13 +67,14 @@ fn route_dot(x: F64, progress: F64) -> Html {
 // A net's copper, with a title that a browser shows when the pointer is over it.
 fn copper(board: Board, view: View, coverage: Coverage) -> Html {
   kind = grade(coverage)
-  traces =
-    board.net_traces.members_of(coverage.net).map(trace => line(view, board.traces.at(trace)))
+  tracks = board.net_tracks.members_of(coverage.net).map(track => board.tracks.at(track))
+  traces = tracks.filter(track => not track.is_via).map(trace => line(view, trace.stroke))
+  vias = tracks.filter(track => track.is_via).map(via => ring(view, via.stroke))
   pads =
     board.net_pads.members_of(coverage.net).map(pad => pad_shape(view, board.pads.at(pad).shape))
   """
     <g class="net" fill="{css(kind.pad_colour())}" stroke="{css(kind.trace_colour())}"><title>{board.nets.at(coverage.net).name}: {kind.title}</title>
-    {traces}{pads}</g>
+    {traces}{pads}{vias}</g>
 
     """
 }
@@ -82,6 +83,15 @@ fn line(view: View, stroke: Stroke) -> Html {
   (from, to) = (view.spot(stroke.line.from), view.spot(stroke.line.to))
   """
     <line x1="{px(from.x)}" y1="{px(from.y)}" x2="{px(to.x)}" y2="{px(to.y)}" stroke-width="{px(view.pixels(2 * stroke.radius))}"/>
+
+    """
+}
+
+// A via is a ring in its traces' colour, around a dark hole. Its outer edge is the copper's.
+fn ring(view: View, via: Stroke) -> Html {
+  (centre, radius) = (view.spot(via.line.from), view.pixels(via.radius))
+  """
+    <circle class="via" cx="{px(centre.x)}" cy="{px(centre.y)}" r="{px(0.7 * radius)}" stroke-width="{px(0.6 * radius)}" fill="{css(palette.page)}"/>
 
     """
 }

@@ -116,7 +116,7 @@ test "the marked nets are those that the model finds short-covered" (sample: Sam
   expect elements(svg, `<g class="short-covered"`)
     == covered.map(net => "<g class=\"short-covered\"><title>{net.name} is short-covered</title>")
 
-  // There's a tick on each of their pads or else on a trace, and one in the legend.
+  // There's a tick on each of their pads or else on a trace or a via, and one in the legend.
   expect svg.count(`class="tick"`) == covered.sum(net => max(job.pads_of(net).size, 1)) + 1
 }
 
@@ -126,6 +126,14 @@ test "a tick is inside its pad" {
 
 test "a short-covered net with no pads is marked on its trace" {
   expect draw("trace A 0.2 0 0 10.4 0").contains(`class="tick" transform="translate(80 170)`)
+}
+
+test "a via is a ring, which is drawn over its net's pad" {
+  svg = draw(corners + "\nvia A 1 0.5 0.6")
+  expect members(svg, `<g class="net"`)[0][1..] == [
+    `<rect x="70" y="460" width="200" height="100" rx="0" stroke="none"/>`,
+    `<circle class="via" cx="170" cy="510" r="21" stroke-width="18" fill="#0f1419"/>`,
+  ]
 }
 
 test "each net is named once on the board" {
@@ -161,6 +169,11 @@ fn Page.length(self, length: Int) -> F64 { @scale * F64(length) }
 fn Page.outline(self, pad: Blob) -> List<F64> {
   (across, up) = (pad.half_width + pad.radius, pad.half_height + pad.radius)
   [@x(pad.x - across), @y(pad.y + up), @length(2 * across), @length(2 * up), @length(pad.radius)]
+}
+
+// A via's centre, and the radius and width of a ring that ends at its edge.
+fn Page.ring(self, via: Blob) -> List<F64> {
+  [@x(via.x), @y(via.y), 0.7 * @length(via.radius), 0.6 * @length(via.radius)]
 }
 
 const delimiters = ascii_set("\" ()")
@@ -204,7 +217,8 @@ test "all of a net's copper is in its group, where the model has it" (sample: Sa
         page.length(2 * from.radius),
       ][..]
     )
-    wanted = runs + job.pads_of(net).map(pad => page.outline(job.pad(pad)))
+    pads = job.pads_of(net).map(pad => page.outline(job.pad(pad)))
+    wanted = runs + pads + job.vias_of(net).map(via => page.ring(via))
     expect groups[index].size == wanted.size
     for at, element in groups[index] { expect starts_near(numbers(element), wanted[at]) }
   }
@@ -217,12 +231,12 @@ fn Page.depth(self, blob: Blob, x: F64, y: F64) -> F64 {
   @length(blob.radius) - max(across, 0.0).hypot(max(up, 0.0)) - min(max(across, up), 0.0)
 }
 
-test "each tick lies wholly on the pad or the trace that it marks" (sample: Sample) {
+test "each tick lies wholly on the pad, trace or via that it marks" (sample: Sample) {
   job = sample.job()
   (page, groups) = (page_of(job), members(draw_job(job), `<g class="short-covered"`))
   for index, net in job.nets().filter(net => job.is_short_covered(net)) {
     var marked = job.pads_of(net).map(pad => job.pad(pad))
-    if marked.is_empty() { marked.push(job.runs_of(net)[0].0) }
+    if marked.is_empty() { marked.push(job.blobs_of(net)[0]) }
     expect groups[index].size == marked.size
     for at, blob in marked {
       [x, y, radius, ..] = numbers(groups[index][at]) else panic("a tick has a place and a size")
