@@ -2,6 +2,7 @@
 import idmap { Groups, Id, IdMap, NamedIdMap }
 import unicode
 import ./geometry { Shape, Stroke }
+import ./layers { Span, Stack, bottom_of }
 
 // A name can be printed as it is, and copied from the report into the log.
 pub type Name = Text where hidden_char(it) is none
@@ -14,16 +15,17 @@ pub fn hidden_char(word: Str) -> Char? {
 }
 
 pub data Net { name: Name }
-pub data Pad { name: Name, shape: Shape }
+pub data Pad { name: Name, shape: Shape, span: Span }
 
 // Copper that can't be probed: a via, or one straight run of a trace.
-pub data Track { stroke: Stroke, is_via: Bool }
+pub data Track { stroke: Stroke, span: Span, is_via: Bool }
 
 pub type NetId = Id<Net>
 pub type PadId = Id<Pad>
 pub type TrackId = Id<Track>
 
 pub type Board {
+  pub readonly stack: Stack,
   pub readonly nets: NamedIdMap<Text, Net> = NamedIdMap.new(),
   pub readonly pads: NamedIdMap<Text, Pad> = NamedIdMap.new(),
   pub readonly tracks: IdMap<Track> = IdMap.new(),
@@ -61,22 +63,36 @@ pub type Board {
     }
   }
 
-pub fn Board.new() -> Board {
+  // All copper is on the board's layers, and a probe can touch every pad.
+  claim every pad: PadId {
+    if @pads.get(pad) is some(found) {
+      found.span.bottom <= bottom_of(@stack) and found.span.can_be_probed(@stack)
+    }
+  }
+  claim every track: TrackId {
+    if @tracks.get(track) is some(found) { found.span.bottom <= bottom_of(@stack) }
+  }
+
+pub fn Board.new(take stack: Stack) -> Board {
+  claim result.stack == stack and result.nets.by_id.size() == 0
   claim every piece: Piece { not result.has_piece(piece) }
   claim every name: Text { result.pads.find(name) is none }
 
-  Board {}
+  Board { stack }
 }
 
 // Returns false if the board already has a pad with this name, even on the same net.
-pub fn Board.add_pad(edit self, name: Name, net_name: Name, shape: Shape) -> Bool {
+pub fn Board.add_pad(edit self, name: Name, net_name: Name, shape: Shape, span: Span) -> Bool {
+  require span.bottom <= bottom_of(@stack), span.can_be_probed(@stack)
+
   claim result == ((old @pads).find(name) is none)
 
   claim if not result { identical(self, old self) }
 
-  // The new pad has the name, the net and the shape that were given, and is the only new copper.
-  claim if result { @has_pad(name, net_name, shape) }
-  claim if result { @has_grown_by(old self, net_name, shape) }
+  // The new pad has the name, the net, the shape and the layers that were given, and is the only
+  // new copper.
+  claim if result { @has_pad(name, net_name, shape, span) }
+  claim if result { @has_grown_by(old self, net_name, shape, span) }
 
   // No other name becomes a pad's.
   claim every other: Text {
@@ -88,14 +104,16 @@ pub fn Board.add_pad(edit self, name: Name, net_name: Name, shape: Shape) -> Boo
     if (old @pads).has(pad) { @net_pads.owner_of(pad) == (old @net_pads).owner_of(pad) }
   }
 
-  pad = @pads.add(name, Pad { name, shape }) else return false
+  pad = @pads.add(name, Pad { name, shape, span }) else return false
   net = @nets.find_or_add_by(net_name, _ => Net { name: net_name })
   @net_pads.put(net, pad)
   true
 }
 
 pub fn Board.add_track(edit self, net_name: Name, track: Track) {
-  claim @has_grown_by(old self, net_name, :stroke(track.stroke))
+  require track.span.bottom <= bottom_of(@stack)
+
+  claim @has_grown_by(old self, net_name, :stroke(track.stroke), track.span)
   claim identical(@pads, old @pads) and identical(@net_pads, old @net_pads)
 
   net = @nets.find_or_add_by(net_name, _ => Net { name: net_name })
@@ -114,34 +132,44 @@ pub fn Board.in_name_order(self, nets: [NetId]) -> List<NetId> {
 }
 
 // A pad or a track.
-pub data Piece { net: NetId, shape: Shape }
+pub data Piece { net: NetId, shape: Shape, span: Span }
 
 pub spec fn Board.has_piece(self, piece: Piece) -> Bool {
   (any pad: PadId {
     @net_pads.owner_of(pad) == piece.net
       and @pads.get(pad) is some(found)
       and found.shape == piece.shape
+      and found.span == piece.span
   })
     or (any track: TrackId {
       @net_tracks.owner_of(track) == piece.net
         and @tracks.get(track) is some(found)
         and piece.shape == :stroke(found.stroke)
+        and found.span == piece.span
     })
 }
 
-pub spec fn Board.has_pad(self, name: Str, net_name: Str, shape: Shape) -> Bool {
+pub spec fn Board.has_pad(self, name: Str, net_name: Str, shape: Shape, span: Span) -> Bool {
   @pads.find(name) is some(pad)
     and @nets.find(net_name) is some(net)
     and @net_pads.owner_of(pad) == net
     and @pads.get(pad) is some(found)
     and found.shape == shape
+    and found.span == span
 }
 
 // The board has the copper and the names that it had, and one more piece on the named net.
-pub spec fn Board.has_grown_by(self, before: Board, net_name: Str, shape: Shape) -> Bool {
+pub spec fn Board.has_grown_by(
+  self,
+  before: Board,
+  net_name: Str,
+  shape: Shape,
+  span: Span,
+) -> Bool {
   @nets.find(net_name) is some(net)
+    and @stack == before.stack
     and (every piece: Piece {
-      @has_piece(piece) == (before.has_piece(piece) or (piece.net == net and piece.shape == shape))
+      @has_piece(piece) == (before.has_piece(piece) or piece == Piece { net, shape, span })
     })
     and (every id: NetId {
       if before.nets.has(id) { @nets.get(id) == before.nets.get(id) }
@@ -157,10 +185,12 @@ pub fn Board.copper(self) -> List<Piece> {
     if @has_piece(piece) { result.has(piece) }
   }
 
-  pads = @pads.by_id.ids().map(pad => Piece { net: @net_of(pad), shape: @pads.at(pad).shape })
+  pads = @pads.by_id.ids()
+    .map(pad => Piece { net: @net_of(pad), shape: @pads.at(pad).shape, span: @pads.at(pad).span })
   tracks = @tracks.ids().map(track => Piece {
     net: @net_tracks.owner_of(track) else panic("every track has a net"),
     shape: :stroke(@tracks.at(track).stroke),
+    span: @tracks.at(track).span,
   })
 
   pads + tracks

@@ -1,49 +1,79 @@
 // Reads a board from lines such as these. README.md describes them.
 //
-//     pad R1.1 VCC rect 10 5 1.2 0.8
-//     trace VCC 0.25 10 5 14 5 16 7
-//     via VCC 16 7 0.6
+//     layers top in1 in2 bottom
+//     pad R1.1 VCC rect 10 5 1.2 0.8 on top
+//     trace VCC 0.25 10 5 14 5 16 7 on top
+//     via VCC 16 7 0.6 on top to in2
 import ./board { Board, Name, Piece, Track, hidden_char }
 import ./geometry { Length, Point, Rectangle, Segment, Shape, Stroke }
+import ./layers { Span, Stack, max_layers, read_span }
 import ./lines { Problem, read_length, read_offset, lines_of, words_of }
 
+const trace_usage = "expected trace NET WIDTH X Y X Y..."
 const via_usage = "expected via NET X Y DIAMETER"
 
-// The row gives the named net a piece of copper with this shape.
-spec fn gives(row: [Str], net: Str, shape: Shape) -> Bool {
+// A line's shape goes up to the word `on`, which begins its ending. Callers leave out the names
+// before the shape, since one of those may be `on` too.
+fn shape_of(words: [Str]) -> [Str] { words[..ending_start(words)] }
+fn ending_of(words: [Str]) -> [Str] { words[ending_start(words)..] }
+fn ending_start(words: [Str]) -> Size { words.find_where(word => word == "on") else words.size }
+
+spec fn ends_with_span(stack: Stack, words: [Str], span: Span) -> Bool {
+  read_span(stack, ending_of(words)) returns given and given == span
+}
+
+// The row gives the named net a piece of copper with this shape, on these layers.
+spec fn gives(stack: Stack, row: [Str], net: Str, shape: Shape, span: Span) -> Bool {
   match row {
-    ["pad", _, named, _, ..] =>
-      named == net and read_pad_shape(row[3..]) returns given and given == shape
-    ["trace", named, width, _, _, _, _, ..] => named == net
+    ["pad", _, named, _, ..] => named == net
+      and ends_with_span(stack, row[3..], span)
+      and read_pad_shape(shape_of(row[3..])) returns given
+      and given == shape
+    ["trace", named, width, _, ..] => named == net
+      and ends_with_span(stack, row[3..], span)
       and shape is :stroke(stroke)
-      and read_strokes(width, row[3..]) returns strokes
+      and read_strokes(width, shape_of(row[3..])) returns strokes
       and strokes.has(stroke)
-    ["via", named, _, ..] =>
-      named == net and read_via(row[2..]) returns stroke and shape == :stroke(stroke)
+    ["via", named, _, ..] => named == net
+      and ends_with_span(stack, row[2..], span)
+      and read_via(shape_of(row[2..])) returns stroke
+      and shape == :stroke(stroke)
     else => false
   }
 }
 
-spec fn has_copper(board: Board, net_name: Str, shape: Shape) -> Bool {
-  board.nets.find(net_name) is some(net) and board.has_piece(Piece { net, shape })
+spec fn has_copper(board: Board, net_name: Str, shape: Shape, span: Span) -> Bool {
+  board.nets.find(net_name) is some(net) and board.has_piece(Piece { net, shape, span })
 }
 
-// The row is blank, a trace, a via, or a pad that's on the board with its name, net and shape.
+// The row is blank, the board's layers, a trace, a via, or a pad that's on the board with its name,
+// net, shape and layers.
 spec fn was_read(board: Board, row: [Str]) -> Bool {
   match row {
     [] => true
-    ["pad", name, net, _, ..] =>
-      read_pad_shape(row[3..]) returns shape and board.has_pad(name, net, shape)
-    ["trace", _, width, _, _, _, _, ..] => read_strokes(width, row[3..]) returns _
-    ["via", _, _, ..] => read_via(row[2..]) returns _
+    ["layers", _, ..] => are_named(board.stack, row[1..])
+    ["pad", name, net, _, ..] => read_pad_shape(shape_of(row[3..])) returns shape
+      and read_span(board.stack, ending_of(row[3..])) returns span
+      and board.has_pad(name, net, shape, span)
+    ["trace", _, width, _, ..] => (read_strokes(width, shape_of(row[3..])) returns _)
+      and read_span(board.stack, ending_of(row[3..])) returns _
+    ["via", _, _, ..] => (read_via(shape_of(row[2..])) returns _)
+      and read_span(board.stack, ending_of(row[2..])) returns _
     else => false
   }
+}
+
+spec fn are_named(stack: Stack, names: [Str]) -> Bool {
+  stack.size == names.size and every at, name in names { stack[at] == name }
 }
 
 spec fn matches_lines(board: Board, file_lines: [Str]) -> Bool {
   (every line in file_lines { was_read(board, words_of(line)) }) and every net: Text {
     every shape: Shape {
-      has_copper(board, net, shape) == any line in file_lines { gives(words_of(line), net, shape) }
+      every span: Span {
+        has_copper(board, net, shape, span)
+          == any line in file_lines { gives(board.stack, words_of(line), net, shape, span) }
+      }
     }
   }
 }
@@ -64,7 +94,7 @@ pub fn read_board(text: Str) -> Board {
   claim if succeeds { matches_lines(result, lines_of(text)) }
   claim if succeeds { has_no_other_pads(result, lines_of(text)) }
 
-  var board = Board.new()
+  var board = Board.new([])
   spec var done = 0
   lines.each_line(text, words => {
     // The board matches the lines that have been read, and these words are the next line's.
@@ -92,28 +122,77 @@ fn add_row(edit board: Board, words: [Str]) {
   claim if succeeds {
     every net: Text {
       every shape: Shape {
-        has_copper(board, net, shape)
-          == (has_copper(old board, net, shape) or gives(words, net, shape))
+        every span: Span {
+          has_copper(board, net, shape, span)
+            == (has_copper(old board, net, shape, span)
+              or gives(board.stack, words, net, shape, span))
+        }
       }
     }
   }
 
   match words {
     [] => {}
-    ["pad", name, net, _, _, _, _, ..] => {
-      if not board.add_pad(read_name(name), read_name(net), read_pad_shape(words[3..])) {
-        fail Problem { message: "there is already a pad {name}" }
+    ["layers", ..] => {
+      if not board.stack.is_empty() { fail Problem { message: "the layers are already listed" } }
+      if board.nets.by_id.size() > 0 {
+        fail Problem { message: "the layers must be listed before any copper" }
       }
+
+      board = Board.new(read_stack(words[1..]))
     }
+    ["pad", name, net, _, _, _, _, ..] =>
+      add_pad(edit board, read_name(name), read_name(net), words[3..])
     ["pad", ..] => fail Problem { message: "expected pad NAME NET SHAPE X Y SIZE..." }
-    ["trace", net, width, _, _, _, _, ..] =>
-      add_strokes(edit board, read_name(net), read_strokes(width, words[3..]))
-    ["trace", ..] => fail Problem { message: "expected trace NET WIDTH X Y X Y..." }
-    ["via", net, _, ..] =>
-      board.add_track(read_name(net), Track { stroke: read_via(words[2..]), is_via: true })
+    ["trace", net, width, _, _, _, _, ..] => add_strokes(
+      edit board,
+      read_name(net),
+      read_strokes(width, shape_of(words[3..])),
+      read_trace_span(board.stack, ending_of(words[3..])),
+    )
+    ["trace", ..] => fail Problem { message: trace_usage }
+    ["via", net, _, ..] => board.add_track(read_name(net), Track {
+      stroke: read_via(shape_of(words[2..])),
+      span: read_span(board.stack, ending_of(words[2..])),
+      is_via: true,
+    })
     ["via", ..] => fail Problem { message: via_usage }
-    else => fail Problem { message: "expected pad, trace or via, but found {words[0]}" }
+    else => fail Problem { message: "expected layers, pad, trace or via, but found {words[0]}" }
   }
+}
+
+fn read_stack(names: [Str]) -> Stack {
+  claim if succeeds { are_named(result, names) }
+
+  if not (1 <= names.size <= max_layers) {
+    fail Problem { message: "expected the names of 1 to {max_layers} layers" }
+  }
+
+  for index, name in names {
+    if names[..index].has(name) { fail Problem { message: "there is already a layer {name}" } }
+  }
+
+  names.map(name => read_name(name))
+}
+
+fn add_pad(edit board: Board, name: Name, net_name: Name, words: [Str]) {
+  shape = read_pad_shape(shape_of(words))
+  span = read_span(board.stack, ending_of(words))
+  if not span.can_be_probed(board.stack) {
+    fail Problem { message: "a pad must reach the top or the bottom layer" }
+  }
+
+  if not board.add_pad(name, net_name, shape, span) {
+    fail Problem { message: "there is already a pad {name}" }
+  }
+}
+
+fn read_trace_span(stack: Stack, ending: [Str]) -> Span {
+  if not stack.is_empty() and ending.size != 2 {
+    fail Problem { message: "a trace must name its one layer, with on LAYER" }
+  }
+
+  read_span(stack, ending)
 }
 
 fn read_name(word: Str) -> Name {
@@ -127,14 +206,14 @@ fn read_name(word: Str) -> Name {
   word
 }
 
-fn add_strokes(edit board: Board, net_name: Name, strokes: [Stroke]) {
-  claim has_grown_by_strokes(board, old board, net_name, strokes)
+fn add_strokes(edit board: Board, net_name: Name, strokes: [Stroke], span: Span) {
+  claim has_grown_by_strokes(board, old board, net_name, strokes, span)
   claim identical(board.pads, (old board).pads)
 
   for index, stroke in strokes {
-    invariant has_grown_by_strokes(board, old board, net_name, strokes[..index])
+    invariant has_grown_by_strokes(board, old board, net_name, strokes[..index], span)
 
-    board.add_track(net_name, Track { stroke, is_via: false })
+    board.add_track(net_name, Track { stroke, span, is_via: false })
   }
 }
 
@@ -143,12 +222,18 @@ spec fn has_grown_by_strokes(
   before: Board,
   net_name: Str,
   strokes: [Stroke],
+  added: Span,
 ) -> Bool {
-  keeps_pads(board, before) and every net: Text {
+  board.stack == before.stack and keeps_pads(board, before) and every net: Text {
     every shape: Shape {
-      has_copper(board, net, shape)
-        == (has_copper(before, net, shape)
-          or (net == net_name and shape is :stroke(stroke) and strokes.has(stroke)))
+      every span: Span {
+        has_copper(board, net, shape, span)
+          == (has_copper(before, net, shape, span)
+            or (net == net_name
+              and span == added
+              and shape is :stroke(stroke)
+              and strokes.has(stroke)))
+      }
     }
   }
 }
@@ -157,7 +242,9 @@ spec fn keeps_pads(board: Board, before: Board) -> Bool {
   every name: Text {
     every net: Text {
       every shape: Shape {
-        if before.has_pad(name, net, shape) { board.has_pad(name, net, shape) }
+        every span: Span {
+          if before.has_pad(name, net, shape, span) { board.has_pad(name, net, shape, span) }
+        }
       }
     }
   }
@@ -238,6 +325,8 @@ fn read_strokes(width: Str, numbers: [Str]) -> List<Stroke> {
         and is_point(numbers, at + 1, stroke.line.to)
     }
   }
+
+  if numbers.size < 4 { fail Problem { message: trace_usage } }
 
   radius = read_half_size(width)
   var points = List<Point>()

@@ -47,7 +47,7 @@ test "a name may have any visible characters" {
 }
 
 test "a bad line is refused with its reason" {
-  expect refusal("arc a") == "1: expected pad, trace or via, but found arc"
+  expect refusal("arc a") == "1: expected layers, pad, trace or via, but found arc"
   expect refusal(each("via", "via a", "via A 0 0", "via A 0 0 1 1"))
     == "1: expected via NET X Y DIAMETER"
   expect refusal("via A 0 0 0") == "1: a size must be more than 0"
@@ -64,7 +64,11 @@ test "a bad line is refused with its reason" {
 }
 
 test "damaged input is read or refused, without a panic" (position: u16, new_byte: u8?) {
-  var input = copy "pad a A oval 1e6 -1e6 1e6 2\npad b B rect 0 0 1 1\ntrace A 1 0 0 1 1 2 2".bytes
+  text = each(
+    "pad a A oval 1e6 -1e6 1e6 2\npad b B rect 0 0 1 1\ntrace A 1 0 0 1 1 2 2",
+    "layers a b c\npad a A round 0 0 1 on c to b\ntrace A 1 0 0 1 1 on a\nvia A 0 0 1 on b",
+  )
+  var input = copy text.bytes
   index = Int(position) % input.size
   if new_byte is some(byte) { input[index] = byte } else { input.truncate(index) }
   _ = refusal(input.utf8_lossy())
@@ -78,4 +82,83 @@ test "a trace follows each of its bends" {
       .join(" ")
   )
   expect ends == ["0,0 4,0", "4,0 4,3", "4,3 -2,3", "-2,3 -2,9", "-2,9 5,8", "5,8 5,7"]
+}
+
+const four_layers = "layers top in1 in2 bottom"
+
+// The highest and the lowest layer of each piece.
+fn spans(text: Str) -> List<(Int, Int)> {
+  read_board(text).copper().map(piece => (Int(piece.span.top), Int(piece.span.bottom)))
+}
+
+test "a pad or a via is on the layers that its ending gives, or else on them all" {
+  copper = each("pad a A round 0 0 1", "pad a A rect 0 0 1 1", "via A 0 0 1")
+  (ending, top, bottom) = each(
+    ("", 0, 3),
+    ("on top", 0, 0),
+    ("on bottom  # on top", 3, 3),
+    ("on top to in2", 0, 2),
+    ("on bottom to in1", 1, 3),
+    ("on top to top", 0, 0),
+  )
+  expect spans("{four_layers}\n{copper} {ending}") == [(top, bottom)]
+}
+
+test "each run of a trace is on its layer" {
+  expect spans("{four_layers}\ntrace A 1 0 0 1 1 2 0 on in2") == [(2, 2), (2, 2)]
+}
+
+test "a via may be buried, but a pad may not" {
+  ending = each("on in1", "on in2 to in1")
+  expect refusal("{four_layers}\nvia A 0 0 1 {ending}") == "accepted"
+  expect refusal("{four_layers}\npad a A round 0 0 1 {ending}")
+    == "2: a pad must reach the top or the bottom layer"
+}
+
+test "no name is reserved" {
+  expect spans("""
+    layers on layers to
+    pad on on round 0 0 1 on to
+    via on 0 0 1 on to to on
+    trace on 1 0 0 1 1 on on
+    """)
+    == [(2, 2), (0, 2), (0, 0)]
+}
+
+fn layers_line(count: Size) -> Text { "layers " + List.filled_by(count, at => "L{at}").join(" ") }
+
+test "a board has 1 to 64 different layers" {
+  count = each(1, 64)
+  expect spans("{layers_line(count)}\nvia A 0 0 1") == [(0, count - 1)]
+  expect refusal(layers_line(each(0, 65))) == "1: expected the names of 1 to 64 layers"
+  expect refusal("layers a b a") == "1: there is already a layer a"
+  expect refusal("layers a b\u{200e}") == "1: a name can't have the hidden character U+200E"
+}
+
+test "the layers are listed once, before any copper" {
+  expect refusal("# a comment\n\nlayers a") == "accepted"
+  expect refusal("layers a\nlayers {each("a", "b")}") == "2: the layers are already listed"
+  expect refusal("{each("pad a A round 0 0 1", "trace A 1 0 0 1 1", "via A 0 0 1")}\nlayers a")
+    == "2: the layers must be listed before any copper"
+}
+
+test "an ending can only name a listed layer" {
+  copper = each("pad a A round 0 0 1", "trace A 1 0 0 1 1", "via A 0 0 1")
+  expect refusal("{copper} on top") == "1: on needs a layers line before any copper"
+  expect refusal("{four_layers}\n{copper} on Top") == "2: the board has no layer Top"
+}
+
+test "a trace names just one layer, and still needs two points" {
+  ending = each("", "on", "on top to in1", "on top to top")
+  expect refusal("{four_layers}\ntrace A 1 0 0 1 1 {ending}")
+    == "2: a trace must name its one layer, with on LAYER"
+  expect refusal("{four_layers}\ntrace A 1 {each("0 0 on top", "on top to top")}")
+    == "2: expected trace NET WIDTH X Y X Y..."
+}
+
+test "a malformed ending is refused" {
+  ending = each("on", "on top to", "on top bottom", "on top and in1", "on top to in1 to in2")
+  expect refusal("{four_layers}\nvia A 0 0 1 {ending}")
+    == "2: expected the line to end with on LAYER or on LAYER to LAYER"
+  expect refusal("{four_layers}\nvia A 0 0 1 on top to in3") == "2: the board has no layer in3"
 }

@@ -127,6 +127,26 @@ test "a bad line is reported with its file and number" with scenarios {
   })
 }
 
+test "a line that breaks a rule of the layers is a bad line" with scenarios {
+  (board, message) = each(
+    (
+      "layers top bottom\npad a A round 0 0 1\ntrace A 0.2 0 0 5 0",
+      "board:3: a trace must name its one layer, with on LAYER",
+    ),
+    (
+      """
+        layers top in1 in2 bottom
+        pad a A round 0 0 1 on in2 to bottom
+        via A 2 0 0.6 on in1 to in2
+        pad b A round 5 0 1 on in1 to in2
+        """,
+      "board:4: a pad must reach the top or the bottom layer",
+    ),
+    ("layers top bottom\npad a A round 0 0 1 on Top", "board:2: the board has no layer Top"),
+  )
+  with_files(board, "", "", () => { expect run_command(command) == refused(1, message) })
+}
+
 test "a bad argument exits with 2" with scenarios {
   with_files(row, "", "", () => {
     expect run_command("board route x -c 1 -o out.svg") == refused(2, "x: no such file or folder")

@@ -109,7 +109,7 @@ pub fn tick_on(board: Board, view: View, target: Ticked) -> Html {
   match target {
     :pad(pad) => corner_tick(pad_frame(board, view, pad))
     :track(track) => {
-      Track { stroke, is_via } = board.tracks.at(track)
+      Track { stroke, is_via, .. } = board.tracks.at(track)
       if is_via { return corner_tick(view.frame(:stroke(stroke))) }
       tick(view.spot(stroke.line.from), min(view.pixels(stroke.radius), 9.0))
     }
