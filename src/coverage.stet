@@ -122,12 +122,14 @@ fn islands_of(board: Board, net: NetId, leaders: Set<PadId>) -> List<PadId> {
   own
 }
 
-fn unmeasured_neighbours(net: NetId, neighbours: Neighbours, measured: NetPairs) -> List<NetId> {
+fn unmeasured_neighbours(net: NetId, neighbours: [Neighbours], measured: NetPairs) -> List<NetId> {
   claim every other: NetId {
-    result.has(other) == (neighbours.has(net, other) and not measured.has((net, other)))
+    result.has(other)
+      == ((any links in neighbours { links.has(net, other) }) and not measured.has((net, other)))
   }
 
-  neighbours.rights_of(net).filter(other => not measured.has((net, other)))
+  others = neighbours.flat_map(links => links.rights_of(net))
+  Set.of(others.filter(other => not measured.has((net, other)))).keys()
 }
 
 fn measured_pairs(board: Board, log: [Measurement]) -> NetPairs {

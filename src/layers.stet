@@ -12,6 +12,10 @@ pub type Stack = List<Name> where it.size <= max_layers
 
 pub fn bottom_of(stack: Stack) -> Layer { max(stack.size - 1, 0) }
 
+pub fn layers_of(stack: Stack) -> List<Layer> {
+  List.filled_by(bottom_of(stack) + 1, layer => layer)
+}
+
 // Two layers, and all those between them.
 pub data Span { top: Layer, bottom: Layer } where top <= bottom
 

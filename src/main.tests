@@ -79,6 +79,38 @@ test "a via makes neighbours, and needs no open test" with scenarios {
   })
 }
 
+test "traces that cross on opposite sides aren't neighbours" with scenarios {
+  board = """
+    layers top bottom
+    pad A1 A round 0 5 1 on top
+    pad A2 A round 10 5 1 on top
+    trace A 0.2 0 5 10 5 on top
+    pad B1 B round 5 0 1 on bottom
+    pad B2 B round 5 10 1 on bottom
+    trace B 0.2 5 0 5 10 on bottom
+    """
+  with_files(board, "A1 A2 B1 B2", "A1 A2\nB1 B2", () => {
+    expect run_command("board route log -c 0.5 -o out.svg")
+      == printed(["Every net is covered for shorts and opens."])
+  })
+}
+
+test "one measurement covers two nets on every layer" with scenarios {
+  board = """
+    layers top bottom
+    pad A1 A rect 0 0 1 1 on top
+    pad A2 A rect 0 0 1 1 on bottom
+    pad B1 B rect 1.2 0 1 1 on top
+    pad B2 B rect 1.2 0 1 1 on bottom
+    via A -0.6 0 0.5
+    via B 1.8 0 0.5
+    """
+  with_files(board, "A1 B2 B1", "A1 B2\nB1 B2", () => {
+    expect run_command(command)
+      == printed(["1 of 2 nets still needs a measurement:", "A", "  open: measure A1 A2"])
+  })
+}
+
 // The report would ask to measure two pads that look alike, and that the log can't name that way.
 test "a pad whose name can't be printed is refused" with scenarios {
   with_files("pad a\u{1} A rect 0 0 1 1\npad a\u{2} B rect 1.1 0 1 1", "", "", () => {

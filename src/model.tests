@@ -19,9 +19,24 @@ type Form =
   | trace(radius: Half, first: Leg, more: MoreLegs)
   | via(radius: Half)
 
+// A board with no layers is one plane. The names aren't in alphabetical order.
+type LayerCount = Int where 0 <= it <= 4
+const layer_names: List<Text> = ["top", "on", "to", "bottom"]
+
+// A depth is taken modulo the number of layers.
+type Depth = Int where 0 <= it <= 11
+type Ending = through | on(Depth) | between(Depth, Depth)
+
 // One line of the board's file.
-data Item { net: Name, x: Place, y: Place, form: Form }
-pub data Job { items: List<Item>, probes: List<(u8, u8)>, stops: List<u8>, clearance: Gap }
+data Item { net: Name, x: Place, y: Place, form: Form, ending: Ending }
+
+pub data Job {
+  items: List<Item>,
+  probes: List<(u8, u8)>,
+  stops: List<u8>,
+  clearance: Gap,
+  layer_count: LayerCount,
+}
 
 // Generated values lean toward 0 and the ends of ranges, so some jobs are spread evenly instead.
 pub type Sample = generated(Job) | spread(seed: u64)
@@ -35,10 +50,23 @@ pub fn Sample.job(self) -> Job {
 
 pub fn spread_job(seed: u64) -> Job {
   var rng = random.new(seed)
-  var job = Job { items: [], probes: [], stops: [], clearance: rng.below(7) }
+  var job = Job {
+    items: [],
+    probes: [],
+    stops: [],
+    clearance: rng.below(7),
+    layer_count: rng.below(5),
+  }
+
   for _ in 0..2 + rng.below(9) {
     (x, y) = (rng.below(31) - 6, rng.below(31) - 6)
-    job.items.push(Item { net: Name.all[rng.below(4)], x, y, form: random_form(edit rng) })
+    job.items.push(Item {
+      net: Name.all[rng.below(4)],
+      x,
+      y,
+      form: random_form(edit rng),
+      ending: random_ending(edit rng),
+    })
   }
 
   for _ in 0..rng.below(12) { job.probes.push((u8(rng.below(256)), u8(rng.below(256)))) }
@@ -62,6 +90,42 @@ fn random_form(edit rng: random.Rng) -> Form {
 
 fn random_leg(edit rng: random.Rng) -> Leg {
   Leg { right: rng.below(3) - 1, up: rng.below(3) - 1, steps: rng.below(7) }
+}
+
+fn random_ending(edit rng: random.Rng) -> Ending {
+  match rng.below(3) {
+    0 => :through
+    1 => :on(rng.below(12))
+    else => :between(rng.below(12), rng.below(12))
+  }
+}
+
+fn Item.is_pad(self) -> Bool { @form is :round(_) | :rect(_, _) | :oval(_, _) }
+
+// The layers that the item's line names. A trace names one, and a pad reaches the top or the
+// bottom.
+fn Job.named_layers(self, item: Item) -> List<Int> {
+  if @layer_count == 0 { return [] }
+  var named: List<Int> = match item.ending {
+    :through => []
+    :on(depth) => [depth % @layer_count]
+    :between(first, second) => [first % @layer_count, second % @layer_count]
+  }
+
+  if item.form is :trace(_, _, _) { return [named.first() else 0] }
+  if item.is_pad() and named.size > 0 and not named.has(0) { named[0] = @layer_count - 1 }
+  named
+}
+
+pub fn Job.layers(self) -> List<Int> { List.filled_by(max(@layer_count, 1), layer => Int(layer)) }
+
+fn Job.is_on(self, item: Item, layer: Int) -> Bool {
+  named = @named_layers(item)
+  named.is_empty() or (named.any(end => end <= layer) and named.any(end => end >= layer))
+}
+
+fn Job.items_on(self, net: Name, layer: Int) -> List<Item> {
+  @items.filter(item => item.net == net and @is_on(item, layer))
 }
 
 fn mm(tenths: Int) -> Text { "{tenths}e-1" }
@@ -88,7 +152,13 @@ fn Item.line(self, index: Int) -> Text {
 
 pub fn Job.board_text(self) -> Text {
   var text = ""
-  for index, item in @items { text += "{item.line(index)}\n" }
+  if @layer_count > 0 { text += "layers {layer_names[..@layer_count].join(" ")}\n" }
+  for index, item in @items {
+    named = @named_layers(item).map(layer => layer_names[layer])
+    ending = if named.is_empty() { "" } else { " on {named.join(" to ")}" }
+    text += "{item.line(index)}{ending}\n"
+  }
+
   text
 }
 
@@ -96,9 +166,7 @@ pub fn Job.clearance_text(self) -> Text { mm(@clearance) }
 
 // A pad is known by its position among the items.
 fn Job.pads(self) -> List<Int> {
-  List
-    .filled_by(@items.size, index => Int(index))
-    .filter(index => @items[index].form is :round(_) | :rect(_, _) | :oval(_, _))
+  List.filled_by(@items.size, index => Int(index)).filter(index => @items[index].is_pad())
 }
 
 pub fn Job.pads_of(self, net: Name) -> List<Int> { @pads().filter(pad => @items[pad].net == net) }
@@ -187,10 +255,19 @@ pub fn Job.blobs_of(self, net: Name) -> List<Blob> {
   @items.filter(item => item.net == net).flat_map(item => item.blobs())
 }
 
+fn Job.blobs_on(self, net: Name, layer: Int) -> List<Blob> {
+  @items_on(net, layer).flat_map(item => item.blobs())
+}
+
 pub fn Job.neighbours_of(self, net: Name) -> List<Name> {
-  own = @blobs_of(net)
+  found = @layers().flat_map(layer => @neighbours_on(net, layer))
+  Name.all.filter(other => found.has(other))
+}
+
+pub fn Job.neighbours_on(self, net: Name, layer: Int) -> List<Name> {
+  own = @blobs_on(net, layer)
   Name.all.filter(
-    other => other != net and @blobs_of(other).any(b => own.any(a => {
+    other => other != net and @blobs_on(other, layer).any(b => own.any(a => {
       gap_x = max((a.x - b.x).abs() - a.half_width - b.half_width, 0)
       gap_y = max((a.y - b.y).abs() - a.half_height - b.half_height, 0)
       reach = a.radius + b.radius + 2 * @clearance

@@ -1,25 +1,56 @@
-// Finds the nets whose copper comes within the clearance of each other.
+// Finds the nets whose copper comes within the clearance of each other on a layer.
 import idmap { ManyToMany }
 import ./board { Board, Net, NetId, Piece }
 import ./geometry { Length, Shape, comes_within, is_within }
+import ./layers { Layer, layers_of }
 
+// The neighbours on one layer.
 pub type Neighbours = ManyToMany<Net, Net, ()>
 
-pub spec fn are_neighbours(board: Board, clearance: Length, a: NetId, b: NetId) -> Bool {
+pub spec fn are_neighbours_on(
+  board: Board,
+  clearance: Length,
+  layer: Int,
+  a: NetId,
+  b: NetId,
+) -> Bool {
   a != b and any first: Piece {
     any second: Piece {
       board.has_piece(first)
         and first.net == a
+        and first.span.top <= layer <= first.span.bottom
         and board.has_piece(second)
         and second.net == b
+        and second.span.top <= layer <= second.span.bottom
         and comes_within(first.shape, second.shape, clearance)
     }
   }
 }
 
-pub fn find_neighbours(board: Board, clearance: Length) -> Neighbours {
+pub spec fn are_neighbours(board: Board, clearance: Length, a: NetId, b: NetId) -> Bool {
+  any layer: Int { are_neighbours_on(board, clearance, layer, a, b) }
+}
+
+// Returns the neighbours on each layer, top first.
+pub fn find_neighbours(board: Board, clearance: Length) -> List<Neighbours> {
+  claim result.size <= layers.max_layers
+  claim every layer: Int {
+    every a: NetId {
+      every b: NetId {
+        (0 <= layer < result.size and result[layer].has(a, b))
+          == are_neighbours_on(board, clearance, layer, a, b)
+      }
+    }
+  }
+
+  layers_of(board.stack).map(layer => neighbours_on(board, clearance, layer))
+}
+
+fn neighbours_on(board: Board, clearance: Length, layer: Layer) -> Neighbours {
   claim every a: NetId {
-    every b: NetId { result.has(a, b) == are_neighbours(board, clearance, a, b) }
+    every b: NetId {
+      result.has(a, b) == are_neighbours_on(board, clearance, layer, a, b)
+    }
   }
 
   claim every a: NetId {
@@ -33,6 +64,7 @@ pub fn find_neighbours(board: Board, clearance: Length) -> Neighbours {
   }
 
   var pieces = board.copper()
+  pieces.retain(piece => piece.span.has(layer))
   pieces.sort_by_int(piece => piece.shape.bounds().left)
   sweep(pieces, clearance)
 }

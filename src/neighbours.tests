@@ -2,9 +2,9 @@ import ./board_file { read_board }
 import ./lines { read_length }
 import ./model { Job, Sample, spread_job }
 
-fn pairs(board_text: Str, clearance: Str) -> List<Text> {
+fn pairs(board_text: Str, clearance: Str, layer: Int = 0) -> List<Text> {
   board = read_board(board_text)
-  neighbours = find_neighbours(board, read_length(clearance))
+  neighbours = find_neighbours(board, read_length(clearance))[layer]
   board.nets.by_id.ids()
     .flat_map(net => {
       neighbours.rights_of(net).map(other => board.nets.at(net).name + board.nets.at(other).name)
@@ -34,9 +34,24 @@ test "a net isn't its own neighbour, or its neighbour's neighbour's" {
 
 test "an empty board has no neighbours" { expect pairs("", "1").is_empty() }
 
+test "a via has neighbours on the layers that it passes through, and on no others" {
+  board = """
+    layers L0 L1 L2 L3 L4
+    via A 0 0 1 on L3 to L1
+    pad b B round 1 0 1
+    trace C 0.2 -0.6 -5 -0.6 5 on L2
+    trace D 0.2 0 -5 0 -0.1 on L4
+    """
+  expect pairs(board, "0", each(0, 4)).is_empty()
+  expect pairs(board, "0", each(1, 3)) == ["AB", "BA"]
+  expect pairs(board, "0", 2) == ["AB", "AC", "BA", "CA"]
+}
+
 fn expect_agreement(job: Job) {
-  expect pairs(job.board_text(), job.clearance_text())
-    == job.nets().flat_map(net => job.neighbours_of(net).map(other => "{net.name}{other.name}"))
+  for layer in job.layers() {
+    expect pairs(job.board_text(), job.clearance_text(), layer) == job.nets()
+      .flat_map(net => job.neighbours_on(net, layer).map(other => "{net.name}{other.name}"))
+  }
 }
 
 test "the neighbours are those that the model finds" (sample: Sample) {
@@ -45,5 +60,9 @@ test "the neighbours are those that the model finds" (sample: Sample) {
 
 // Few boards have a gap that a slightly wrong size would change the answer for.
 test "the neighbours agree with the model on many boards" {
-  for seed in 0..500 { expect_agreement(spread_job(u64(seed))) }
+  for seed in 0..500 {
+    job = spread_job(u64(seed))
+    expect_agreement(job)
+    expect_agreement(Job { ..job, layer_count: 0 })
+  }
 }
