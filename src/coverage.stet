@@ -2,14 +2,18 @@
 import ./board { Board, NetId, PadId }
 import ./geometry { Length }
 import ./islands { are_joined, are_leaders, island_leaders }
-import ./neighbours { Neighbours, are_neighbours, find_neighbours }
+import ./layers { Layer }
+import ./neighbours { Neighbours, are_neighbours, are_neighbours_on, find_neighbours }
 import ./probing { Measurement }
 
 type NetPairs = Set<(NetId, NetId)>
 
+// Another net, and the layers on which it comes within the clearance, top first.
+pub data Neighbour { net: NetId, layers: List<Layer> }
+
 pub type Coverage {
   pub readonly net: NetId,
-  pub readonly unmeasured_neighbours: List<NetId>,
+  pub readonly unmeasured_neighbours: List<Neighbour>,
   // One pad from each group of the net's pads that measurements join.
   pub readonly islands: List<PadId>,
 }
@@ -24,6 +28,25 @@ pub spec fn was_measured(board: Board, log: [Measurement], a: NetId, b: NetId) -
     first = board.net_pads.owner_of(entry.first)
     second = board.net_pads.owner_of(entry.second)
     (first == a and second == b) or (first == b and second == a)
+  }
+}
+
+// The list has each layer on which the two nets are neighbours, top first, and no other.
+pub spec fn are_shared_layers(
+  board: Board,
+  clearance: Length,
+  a: NetId,
+  b: NetId,
+  listed: [Layer],
+) -> Bool {
+  is_top_first(listed) and every layer: Layer {
+    listed.has(layer) == are_neighbours_on(board, clearance, layer, a, b)
+  }
+}
+
+spec fn is_top_first(listed: [Layer]) -> Bool {
+  every j in 0..listed.size {
+    every i in 0..j { listed[i] < listed[j] }
   }
 }
 
@@ -69,9 +92,15 @@ pub fn assess(board: Board, clearance: Length, log: [Measurement]) -> List<Cover
   // No needed measurement is missing from a net's list, and none is asked for needlessly.
   claim every coverage in result {
     every other: NetId {
-      coverage.unmeasured_neighbours.has(other)
+      (any neighbour in coverage.unmeasured_neighbours { neighbour.net == other })
         == (are_neighbours(board, clearance, coverage.net, other)
           and not was_measured(board, log, coverage.net, other))
+    }
+  }
+
+  claim every coverage in result {
+    every neighbour in coverage.unmeasured_neighbours {
+      are_shared_layers(board, clearance, coverage.net, neighbour.net, neighbour.layers)
     }
   }
 
@@ -122,14 +151,29 @@ fn islands_of(board: Board, net: NetId, leaders: Set<PadId>) -> List<PadId> {
   own
 }
 
-fn unmeasured_neighbours(net: NetId, neighbours: [Neighbours], measured: NetPairs) -> List<NetId> {
+fn unmeasured_neighbours(
+  net: NetId,
+  neighbours: [Neighbours],
+  measured: NetPairs,
+) -> List<Neighbour> {
   claim every other: NetId {
-    result.has(other)
+    (any neighbour in result { neighbour.net == other })
       == ((any links in neighbours { links.has(net, other) }) and not measured.has((net, other)))
   }
 
   others = neighbours.flat_map(links => links.rights_of(net))
-  Set.of(others.filter(other => not measured.has((net, other)))).keys()
+  Set.of(others.filter(other => not measured.has((net, other))))
+    .keys()
+    .map(other => Neighbour { net: other, layers: shared_layers(net, other, neighbours) })
+}
+
+fn shared_layers(net: NetId, other: NetId, neighbours: [Neighbours]) -> List<Layer> {
+  var shared = List<Layer>()
+  for layer, links in neighbours {
+    if links.has(net, other) { shared.push(layer) }
+  }
+
+  shared
 }
 
 fn measured_pairs(board: Board, log: [Measurement]) -> NetPairs {

@@ -111,6 +111,52 @@ test "one measurement covers two nets on every layer" with scenarios {
   })
 }
 
+test "a short line names every layer that the two nets meet on" with scenarios {
+  board = """
+    # Two through pads, and a signal that passes one of them twice.
+    layers top in1 in2 bottom
+    pad J1 GND round 0 0 1
+    pad J2 VCC round 1.5 0 1
+    pad U1 SIG rect 0 10 1 1 on top
+    via SIG -1 10 0.6 on top to in2
+    trace SIG 0.2 -1 10 -1 -3 on in2
+    trace SIG 0.2 -1 10 0 10 0 1.1 on top
+    """
+  with_files(board, "", "", () => {
+    expect run_command("board route log -c 0.5 -o out.svg") == printed([
+      "3 of 3 nets still need a measurement:",
+      "GND",
+      "  short to SIG on top in2: measure J1 U1",
+      "  short to VCC on top in1 in2 bottom: measure J1 J2",
+      "SIG",
+      "  short to GND on top in2: measure U1 J1",
+      "VCC",
+      "  short to GND on top in1 in2 bottom: measure J2 J1",
+    ])
+  })
+}
+
+test "a buried via has neighbours on its own layers only" with scenarios {
+  board = """
+    layers L1 L2 L3 L4 L5
+    via X 0 0 0.6 on L4 to L2
+    pad a A round 10 0 1 on L1
+    trace A 0.2 10 0 0.5 0 on L1
+    pad b B round 0 10 1 on L1 to L3
+    trace B 0.2 0 10 0 0.5 on L3
+    pad c C round 0 0 1 on L5
+    """
+  with_files(board, "a b c", "", () => {
+    expect run_command(command) == printed([
+      "2 of 4 nets still need a measurement:",
+      "B",
+      "  short to X on L3: X has no pad to probe",
+      "X",
+      "  short to B on L3: X has no pad to probe",
+    ])
+  })
+}
+
 // The report would ask to measure two pads that look alike, and that the log can't name that way.
 test "a pad whose name can't be printed is refused" with scenarios {
   with_files("pad a\u{1} A rect 0 0 1 1\npad a\u{2} B rect 1.1 0 1 1", "", "", () => {

@@ -276,6 +276,13 @@ pub fn Job.neighbours_on(self, net: Name, layer: Int) -> List<Name> {
   )
 }
 
+// What a short line says of the layers.
+pub fn Job.shared_layers_text(self, net: Name, other: Name) -> Text {
+  if @layer_count == 0 { return "" }
+  shared = @layers().filter(layer => @neighbours_on(net, layer).has(other))
+  " on" + shared.map(layer => " {layer_names[layer]}").join("")
+}
+
 pub fn Job.unmeasured_neighbours_of(self, net: Name) -> List<Name> {
   measured = @log().map(((first, second)) => (@items[first].net, @items[second].net))
   @neighbours_of(net)

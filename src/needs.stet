@@ -1,13 +1,13 @@
 // Decides which measurements the report asks for.
 import ./board { Board, NetId, PadId }
-import ./coverage { Coverage, assess, is_all_joined, was_measured }
+import ./coverage { Coverage, Neighbour, assess, is_all_joined, was_measured }
 import ./geometry { Length }
 import ./islands { are_joined }
 import ./neighbours { are_neighbours }
 import ./probing { Measurement }
 
 // A neighbour that wasn't measured. There's no measurement to make if either net has no pad.
-pub data Short { other: NetId, measurement: Measurement? }
+pub data Short { other: Neighbour, measurement: Measurement? }
 
 // What one net still needs.
 pub data Need { net: NetId, shorts: List<Short>, opens: List<Measurement> }
@@ -18,8 +18,8 @@ spec fn has_pads(board: Board, net: NetId) -> Bool { board.net_pads.members_of(n
 spec fn Short.is_right(self, board: Board, net: NetId) -> Bool {
   match @measurement {
     some(entry) => board.net_pads.owner_of(entry.first) == net
-      and board.net_pads.owner_of(entry.second) == @other
-    none => not has_pads(board, net) or not has_pads(board, @other)
+      and board.net_pads.owner_of(entry.second) == @other.net
+    none => not has_pads(board, net) or not has_pads(board, @other.net)
   }
 }
 
@@ -59,7 +59,8 @@ fn need_of(board: Board, coverage: Coverage) -> Need {
   islands = coverage.islands
   Need {
     net: coverage.net,
-    shorts: board.in_name_order(coverage.unmeasured_neighbours)
+    shorts: coverage.unmeasured_neighbours
+      .sorted_by(other => board.nets.at(other.net).name[..])
       .map(other => Short { other, measurement: between(board, coverage.net, other) }),
     opens: List.filled_by(max(islands.size - 1, 0), at => Measurement {
       first: islands[0],
@@ -68,12 +69,12 @@ fn need_of(board: Board, coverage: Coverage) -> Need {
   }
 }
 
-fn between(board: Board, net: NetId, other: NetId) -> Measurement? {
+fn between(board: Board, net: NetId, other: Neighbour) -> Measurement? {
   claim Short { other, measurement: result }.is_right(board, net)
 
   Measurement {
     first: try board.net_pads.members_of(net).first(),
-    second: try board.net_pads.members_of(other).first(),
+    second: try board.net_pads.members_of(other.net).first(),
   }
 }
 
@@ -191,8 +192,8 @@ proof fn opens_join_all(
 proof fn shorts_measure_all(board: Board, longer: [Measurement], found: Coverage, need: Need) {
   require need.answers(board, found), need.is_met_by(longer)
   claim every other in found.unmeasured_neighbours {
-    if has_pads(board, found.net) and has_pads(board, other) {
-      was_measured(board, longer, found.net, other)
+    if has_pads(board, found.net) and has_pads(board, other.net) {
+      was_measured(board, longer, found.net, other.net)
     }
   }
 }

@@ -1,6 +1,6 @@
 // The text that lists the nets which still need a measurement.
 import ./board { Board, NetId, PadId }
-import ./coverage { Coverage }
+import ./coverage { Coverage, Neighbour }
 import ./needs { Need, Short, needs }
 import ./probing { Measurement }
 
@@ -39,7 +39,7 @@ fn need_lines(board: Board, need: Need) -> List<Text> {
   var lines: List<Text> = [board.nets.at(need.net).name]
   lines.append(
     need.shorts.map(
-      short => "  short to {board.nets.at(short.other).name}: {short_advice(board, need.net, short)}"
+      short => "  short to {neighbour_text(board, short.other)}: {short_advice(board, need.net, short)}"
     )
   )
   lines.append(need.opens.map(open => "  open: {measure(board, open)}"))
@@ -53,9 +53,15 @@ fn summary(incomplete: Size, total: Size) -> Text {
   "{incomplete.with_commas()} of {total.with_noun("net", "nets")} still {verb} a measurement:"
 }
 
+fn neighbour_text(board: Board, other: Neighbour) -> Text {
+  name = board.nets.at(other.net).name
+  if board.stack.is_empty() { return name }
+  "{name} on {other.layers.map(layer => board.stack[layer]).join(" ")}"
+}
+
 fn short_advice(board: Board, net: NetId, short: Short) -> Text {
   if short.measurement is some(entry) { return measure(board, entry) }
-  bare = if board.net_pads.members_of(net).is_empty() { net } else { short.other }
+  bare = if board.net_pads.members_of(net).is_empty() { net } else { short.other.net }
   "{board.nets.at(bare).name} has no pad to probe"
 }
 

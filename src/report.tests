@@ -14,13 +14,17 @@ fn details(job: Job, log_text: Str) -> List<Text> {
 
 // The lines that the report has for a net whose only unmeasured neighbours are these.
 fn short_lines(job: Job, net: Name, others: [Name]) -> List<Text> {
-  advice = others.map(other => match (job.pads_of(net).first(), job.pads_of(other).first()) {
-    (some(own), some(theirs)) => "  short to {other.name}: measure p{own} p{theirs}"
-    (none, _) => "  short to {other.name}: {net.name} has no pad to probe"
-    (_, none) => "  short to {other.name}: {other.name} has no pad to probe"
+  shorts = others.map(other => {
+    advice = match (job.pads_of(net).first(), job.pads_of(other).first()) {
+      (some(own), some(theirs)) => "measure p{own} p{theirs}"
+      (none, _) => "{net.name} has no pad to probe"
+      (_, none) => "{other.name} has no pad to probe"
+    }
+
+    "  short to {other.name}{job.shared_layers_text(net, other)}: {advice}"
   })
 
-  ["{net.name}"] + advice
+  ["{net.name}"] + shorts
 }
 
 test "the printed nets and shorts are those that the model finds uncovered" (sample: Sample) {
