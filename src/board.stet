@@ -2,7 +2,7 @@
 import idmap { Groups, Id, IdMap, NamedIdMap }
 import unicode
 import ./geometry { Shape, Stroke }
-import ./layers { Span, Stack, bottom_of }
+import ./layers { Layer, Span, Stack, bottom_of }
 
 // A name can be printed as it is, and copied from the report into the log.
 pub type Name = Text where hidden_char(it) is none
@@ -125,6 +125,28 @@ pub fn Board.net_of(self, pad: PadId) -> NetId {
   claim @net_pads.owner_of(pad) == result
 
   @net_pads.owner_of(pad) else panic("every pad has a net")
+}
+
+pub fn Board.pads_on(self, net: NetId, layer: Layer) -> List<PadId> {
+  claim every pad: PadId {
+    result.has(pad)
+      == (@net_pads.owner_of(pad) == net
+        and @pads.get(pad) is some(found)
+        and found.span.top <= layer <= found.span.bottom)
+  }
+
+  @net_pads.members_of(net).filter(pad => @pads.at(pad).span.has(layer))
+}
+
+pub fn Board.tracks_on(self, net: NetId, layer: Layer) -> List<TrackId> {
+  claim every track: TrackId {
+    result.has(track)
+      == (@net_tracks.owner_of(track) == net
+        and @tracks.get(track) is some(found)
+        and found.span.top <= layer <= found.span.bottom)
+  }
+
+  @net_tracks.members_of(net).filter(track => @tracks.at(track).span.has(layer))
 }
 
 pub fn Board.in_name_order(self, nets: [NetId]) -> List<NetId> {

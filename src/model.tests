@@ -21,7 +21,7 @@ type Form =
 
 // A board with no layers is one plane. The names aren't in alphabetical order.
 type LayerCount = Int where 0 <= it <= 4
-const layer_names: List<Text> = ["top", "on", "to", "bottom"]
+pub const layer_names: List<Text> = ["top", "on", "to", "bottom"]
 
 // A depth is taken modulo the number of layers.
 type Depth = Int where 0 <= it <= 11
@@ -232,10 +232,10 @@ fn Item.blobs(self) -> List<Blob> {
 // A pad is a single blob.
 pub fn Job.pad(self, pad: Int) -> Blob { @items[pad].blobs()[0] }
 
-// The discs at the two ends of each straight run of the net's traces.
-pub fn Job.runs_of(self, net: Name) -> List<(Blob, Blob)> {
+// The discs at the two ends of each straight run of the net's traces on the layer.
+pub fn Job.runs_on(self, net: Name, layer: Int) -> List<(Blob, Blob)> {
   var runs = List<(Blob, Blob)>()
-  for item in @items.filter(item => item.net == net) {
+  for item in @items_on(net, layer) {
     :trace(_, first, more) = item.form else continue
     var discs = item.blobs(), at = 0
     for leg in [first] + more {
@@ -247,8 +247,39 @@ pub fn Job.runs_of(self, net: Name) -> List<(Blob, Blob)> {
   runs
 }
 
-pub fn Job.vias_of(self, net: Name) -> List<Blob> {
-  @items.filter(item => item.net == net and item.form is :via(_)).flat_map(item => item.blobs())
+pub fn Job.vias_on(self, net: Name, layer: Int) -> List<Blob> {
+  @items_on(net, layer).filter(item => item.form is :via(_)).flat_map(item => item.blobs())
+}
+
+pub fn Job.pads_on(self, net: Name, layer: Int) -> List<Blob> {
+  @items_on(net, layer).filter(item => item.is_pad()).flat_map(item => item.blobs())
+}
+
+pub fn Job.nets_on(self, layer: Int) -> List<Name> {
+  Name.all.filter(net => not @items_on(net, layer).is_empty())
+}
+
+// The copper that has one of the net's ticks in the layer's panel.
+pub fn Job.ticked_on(self, net: Name, layer: Int) -> List<Blob> {
+  if not @is_short_covered(net) { return [] }
+  if not @pads_of(net).is_empty() { return @pads_on(net, layer) }
+  first = @items.first_where(item => item.net == net) else return []
+  if @layers().first_where(other => @is_on(first, other)) == layer {
+    [first.blobs()[0]]
+  } else {
+    []
+  }
+}
+
+// The stops in the layer's panel, as their numbers and their pads.
+pub fn Job.stops_on(self, layer: Int) -> List<(Int, Int)> {
+  var stops = List<(Int, Int)>()
+  for at, pad in @route() {
+    side = if @is_on(@items[pad], 0) { 0 } else { @layer_count - 1 }
+    if side == layer { stops.push((at + 1, pad)) }
+  }
+
+  stops
 }
 
 pub fn Job.blobs_of(self, net: Name) -> List<Blob> {

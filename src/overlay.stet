@@ -2,22 +2,38 @@
 import markup
 import ./board { Board, NetId, PadId, Track, TrackId }
 import ./coverage { Coverage }
+import ./layers { Layer, bottom_of }
 import ./palette { css, route_colour }
 import ./view { Frame, Spot, View, px }
 
 fn pad_frame(board: Board, view: View, pad: PadId) -> Frame { view.frame(board.pads.at(pad).shape) }
 
-pub fn route(board: Board, view: View, pads: [PadId]) -> Html {
+// Returns the positions in the route of the stops that are drawn in the layer's panel.
+fn choose_stops(board: Board, layer: Layer, pads: [PadId]) -> List<Size> {
+  var stops = List<Size>()
+  for index, pad in pads {
+    side = if board.pads.at(pad).span.top == 0 { 0 } else { bottom_of(board.stack) }
+    if side == layer { stops.push(index) }
+  }
+
+  stops
+}
+
+// Joins the layer's own stops. Their numbers, colours and sizes come from the whole route.
+pub fn route(board: Board, view: View, layer: Layer, pads: [PadId]) -> Html {
+  chosen = choose_stops(board, layer, pads)
+  if chosen.is_empty() { return "" }
+
   frames = pads.map(pad => pad_frame(board, view, pad))
   sides = frames.map(frame => frame.short_side()).sorted_by(side => side)
-  median_side = sides.get(sides.size / 2) else return ""
-  width = min(median_side / 10.0, 2.0)
+  width = min(sides[sides.size / 2] / 10.0, 2.0)
 
   var hops = List<Html>(), stops = List<Html>()
-  for index, frame in frames {
+  for at, index in chosen {
+    frame = frames[index]
     colour = css(route_colour(F64(index) / F64(frames.size)))
-    if index > 0 and frames[index - 1].centre != frame.centre {
-      hops.push(hop(frames[index - 1].centre, frame.centre, colour, width))
+    if at > 0 and frames[chosen[at - 1]].centre != frame.centre {
+      hops.push(hop(frames[chosen[at - 1]].centre, frame.centre, colour, width))
     }
 
     stops.push("""
@@ -56,47 +72,59 @@ pub spec fn Ticked.is_on(self, board: Board, net: NetId) -> Bool {
   }
 }
 
-// One net's ticks.
+// One net's ticks in one panel.
 data Mark { net: NetId, targets: List<Ticked> }
 
-// The net has a tick, and one on each of its pads, and none is on another net's copper.
-spec fn Mark.is_right(self, board: Board) -> Bool {
-  (@targets.size > 0 or not board.nets.has(@net))
-    and (every pad in board.net_pads.members_of(@net) { @targets.has(:pad(pad)) })
-    and every target in @targets { target.is_on(board, @net) }
+// If the net is short-covered, this is one of its ticks in the layer's panel.
+spec fn Ticked.is_due(self, board: Board, layer: Layer, net: NetId) -> Bool {
+  @is_on(board, net) and match self {
+    :pad(pad) => board.pads.get(pad) is some(found) and found.span.top <= layer <= found.span.bottom
+    :track(track) => board.net_pads.members_of(net).size == 0
+      and board.net_tracks.members_of(net).first() == track
+      and board.tracks.get(track) is some(found)
+      and found.span.top == layer
+  }
 }
 
-// Marks each pad of a short-covered net with a tick, or its first track if it has no pads.
-fn choose_marks(board: Board, nets: [Coverage]) -> List<Mark> {
+spec fn Mark.is_right(self, board: Board, layer: Layer) -> Bool {
+  every target: Ticked { @targets.has(target) == target.is_due(board, layer, @net) }
+}
+
+// Marks each pad of a short-covered net with a tick, on every layer that the pad is on. A net with
+// no pads gets one tick, on its first track's highest layer.
+fn choose_marks(board: Board, layer: Layer, nets: [Coverage]) -> List<Mark> {
   // The marked nets are the short-covered ones, and no others.
   claim result.map(mark => mark.net)
     == nets.filter(net => net.is_short_covered()).map(net => net.net)
-  claim every mark in result { mark.is_right(board) }
+  claim every mark in result { mark.is_right(board, layer) }
 
-  nets.filter(net => net.is_short_covered()).map(net => mark_of(board, net.net))
+  nets.filter(net => net.is_short_covered()).map(net => mark_of(board, layer, net.net))
 }
 
-fn mark_of(board: Board, net: NetId) -> Mark {
-  claim result.net == net and result.is_right(board)
+fn mark_of(board: Board, layer: Layer, net: NetId) -> Mark {
+  claim result.net == net and result.is_right(board, layer)
 
-  pads = board.net_pads.members_of(net)
-  if not pads.is_empty() {
-    return Mark { net, targets: pads.map(pad => Ticked.pad(pad)) }
+  if not board.net_pads.members_of(net).is_empty() {
+    return Mark { net, targets: board.pads_on(net, layer).map(pad => Ticked.pad(pad)) }
   }
 
-  Mark {
-    net,
-    targets: board.net_tracks.members_of(net).first_items(1).map(track => Ticked.track(track)),
+  if board.net_tracks.members_of(net).first() is some(track)
+      and board.tracks.at(track).span.top == layer {
+    return Mark { net, targets: [:track(track)] }
   }
+
+  Mark { net, targets: [] }
 }
 
-pub fn marks(board: Board, view: View, nets: [Coverage]) -> List<Html> {
+pub fn marks(board: Board, view: View, layer: Layer, nets: [Coverage]) -> List<Html> {
   claim result.size == nets.count(net => net.is_short_covered())
 
-  choose_marks(board, nets).map(mark => draw_mark(board, view, mark))
+  choose_marks(board, layer, nets).map(mark => draw_mark(board, view, mark))
 }
 
 fn draw_mark(board: Board, view: View, mark: Mark) -> Html {
+  if mark.targets.is_empty() { return "" }
+
   """
     <g class="short-covered"><title>{board.nets.at(mark.net).name} is short-covered</title>
     {mark.targets.map(target => tick_on(board, view, target))}</g>
@@ -131,9 +159,9 @@ pub fn tick(centre: Spot, radius: F64) -> Html {
     """
 }
 
-// Writes the net's name just above its largest pad.
-pub fn label(board: Board, view: View, coverage: Coverage) -> Html {
-  frames = board.net_pads.members_of(coverage.net).map(pad => pad_frame(board, view, pad))
+// Writes the net's name just above its largest pad on the layer.
+pub fn label(board: Board, view: View, layer: Layer, coverage: Coverage) -> Html {
+  frames = board.pads_on(coverage.net, layer).map(pad => pad_frame(board, view, pad))
   frame = frames.min_by(frame => -frame.short_side()) else return ""
   name = board.nets.at(coverage.net).name
   size = min(0.5 * frame.short_side(), 13.0)

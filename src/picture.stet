@@ -3,12 +3,14 @@ import markup
 import ./board { Board, PadId }
 import ./coverage { Coverage }
 import ./geometry { Length, Shape, Stroke }
+import ./layers { Layer, layers_of }
 import ./overlay
 import ./palette { Grade, css, grade }
 import ./view { Frame, Spot, View, margin, page_width, px }
 import ./lines
 
 const board_top = 120.0
+const title_height = 40.0  // above each layer's panel
 
 pub fn picture(board: Board, clearance: Length, nets: [Coverage], route: [PadId]) -> Text {
   // A tick is only drawn on a short-covered net's copper, apart from the one in the heading.
@@ -19,17 +21,38 @@ pub fn picture(board: Board, clearance: Length, nets: [Coverage], route: [PadId]
   claim never uses overlay.tick except [overlay.tick_on, heading]
 
   view = View.new(board, board_top)
-  (width, height) = (px(page_width), px(view.top + view.height() + margin))
+  bottom = view.top + view.height() + panel_offset(board, view, layers.bottom_of(board.stack))
+  (width, height) = (px(page_width), px(bottom + margin))
   svg: Html = """
     <svg xmlns="http://www.w3.org/2000/svg" width="{width}" height="{height}" viewBox="0 0 {width} {height}" font-family="sans-serif" font-size="14" fill="{css(palette.ink)}" stroke-linecap="round" stroke-linejoin="round">
     <rect width="{width}" height="{height}" fill="{css(palette.page)}"/>
     {heading(clearance, nets)}
-    <rect x="{px(margin)}" y="{px(view.top)}" width="{px(page_width - 2.0 * margin)}" height="{px(view.height())}" rx="12" fill="{css(palette.laminate)}"/>
-    {nets.map(net => copper(board, view, net))}{overlay.route(board, view, route)}
-    {nets.map(net => overlay.label(board, view, net))}{overlay.marks(board, view, nets)}</svg>
+    {layers_of(board.stack).map(layer => panel(board, view, layer, nets, route))}</svg>
 
     """
   svg.xml()
+}
+
+// Every panel is drawn with the same view and then moved down the page, so that they line up.
+fn panel_offset(board: Board, view: View, layer: Layer) -> F64 {
+  if board.stack.is_empty() { return 0.0 }
+  title_height + F64(layer) * (view.height() + title_height)
+}
+
+fn panel(board: Board, view: View, layer: Layer, nets: [Coverage], route: [PadId]) -> Html {
+  contents: Html = """
+    <rect x="{px(margin)}" y="{px(view.top)}" width="{px(page_width - 2.0 * margin)}" height="{px(view.height())}" rx="12" fill="{css(palette.laminate)}"/>
+    {nets.map(net => copper(board, view, layer, net))}{overlay.route(board, view, layer, route)}
+    {nets.map(net => overlay.label(board, view, layer, net))}{overlay.marks(board, view, layer, nets)}
+    """
+  if board.stack.is_empty() { return contents }
+
+  """
+    <g class="layer" transform="translate(0 {px(panel_offset(board, view, layer))})">
+    <text x="{px(margin)}" y="{px(view.top - 10.0)}" font-size="18" font-weight="bold">{board.stack[layer]}</text>
+    {contents}</g>
+
+    """
 }
 
 fn heading(clearance: Length, nets: [Coverage]) -> Html {
@@ -64,14 +87,15 @@ fn route_dot(x: F64, progress: F64) -> Html {
   "<circle cx='{px(x)}' cy='95' r='4' fill='{css(palette.route_colour(progress))}'/>"
 }
 
-// A net's copper, with a title that a browser shows when the pointer is over it.
-fn copper(board: Board, view: View, coverage: Coverage) -> Html {
+// A net's copper on the layer, with a title that a browser shows when the pointer is over it.
+fn copper(board: Board, view: View, layer: Layer, coverage: Coverage) -> Html {
+  tracks = board.tracks_on(coverage.net, layer).map(track => board.tracks.at(track))
+  pads = board.pads_on(coverage.net, layer).map(pad => pad_shape(view, board.pads.at(pad).shape))
+  if tracks.is_empty() and pads.is_empty() { return "" }
+
   kind = grade(coverage)
-  tracks = board.net_tracks.members_of(coverage.net).map(track => board.tracks.at(track))
   traces = tracks.filter(track => not track.is_via).map(trace => line(view, trace.stroke))
   vias = tracks.filter(track => track.is_via).map(via => ring(view, via.stroke))
-  pads =
-    board.net_pads.members_of(coverage.net).map(pad => pad_shape(view, board.pads.at(pad).shape))
   """
     <g class="net" fill="{css(kind.pad_colour())}" stroke="{css(kind.trace_colour())}"><title>{board.nets.at(coverage.net).name}: {kind.title}</title>
     {traces}{pads}{vias}</g>

@@ -19,6 +19,12 @@ fn draw_job(job: Job) -> Text {
   draw(job.board_text(), job.log_text(), job.route_text(), job.clearance_text())
 }
 
+// Each layer's part of the SVG, top first. A board that's one plane has a single part.
+fn panels(svg: Str) -> List<Text> {
+  parts = svg.split_text(`<g class="layer"`).map(part => "{part}")
+  if parts.size == 1 { parts } else { copy parts[1..] }
+}
+
 // Returns the lines of the SVG that start with the prefix.
 fn elements(svg: Str, prefix: Str) -> List<Text> {
   svg.lines().filter(line => line.starts_with(prefix)).map(line => "{line}")
@@ -56,12 +62,11 @@ fn look_of(job: Job, net: model.Name) -> Look {
 
 test "each net has the colour of its coverage in the model" (sample: Sample) {
   job = sample.job()
-  groups = elements(draw_job(job), `<g class="net"`)
-  expect groups.size == job.nets().size
-  for index, net in job.nets() {
-    look = look_of(job, net)
-    expect groups[index]
-      == "<g class=\"net\" fill=\"{look.pad}\" stroke=\"{look.trace}\"><title>{net.name}: {look.title}</title>"
+  for layer, drawn in panels(draw_job(job)) {
+    expect elements(drawn, `<g class="net"`) == job.nets_on(layer).map(net => {
+      look = look_of(job, net)
+      "<g class=\"net\" fill=\"{look.pad}\" stroke=\"{look.trace}\"><title>{net.name}: {look.title}</title>"
+    })
   }
 }
 
@@ -94,8 +99,7 @@ test "an empty, tiny or huge board has a finite picture" {
 
 test "the route is drawn over the copper, from pad to pad in order" {
   svg = draw(corners, route: "b a a b")
-  expect elements(svg, `<path class="hop"`).map(hop => "{hop.split('"').get(3) else ""}")
-    == ["M1080 260L170 510", "M170 510L1080 260"]
+  expect hop_paths(svg) == ["M1080 260L170 510", "M170 510L1080 260"]
   expect elements(svg, `<circle class="stop"`).size == 4
   expect not (svg.cut_text(`<g class="route"`).1 else panic("there's a route")).contains(
     `class="net"`
@@ -112,12 +116,20 @@ test "a route of one pad has no hops, and an empty one has no stops" {
 test "the marked nets are those that the model finds short-covered" (sample: Sample) {
   job = sample.job()
   svg = draw_job(job)
-  covered = job.nets().filter(net => job.is_short_covered(net))
-  expect elements(svg, `<g class="short-covered"`)
-    == covered.map(net => "<g class=\"short-covered\"><title>{net.name} is short-covered</title>")
+  var ticks = 0
+  for layer, drawn in panels(svg) {
+    covered = job.nets().filter(net => not job.ticked_on(net, layer).is_empty())
+    expect elements(drawn, `<g class="short-covered"`)
+      == covered.map(net => "<g class=\"short-covered\"><title>{net.name} is short-covered</title>")
+    ticks += covered.sum(net => job.ticked_on(net, layer).size)
+  }
 
-  // There's a tick on each of their pads or else on a trace or a via, and one in the legend.
-  expect svg.count(`class="tick"`) == covered.sum(net => max(job.pads_of(net).size, 1)) + 1
+  for net in job.nets() {
+    expect svg.contains(">{net.name} is short-covered<") == job.is_short_covered(net)
+  }
+
+  // There's one more in the legend.
+  expect svg.count(`class="tick"`) == ticks + 1
 }
 
 test "a tick is inside its pad" {
@@ -203,24 +215,37 @@ fn members(svg: Str, prefix: Str) -> List<List<Text>> {
   groups
 }
 
-test "all of a net's copper is in its group, where the model has it" (sample: Sample) {
+test "a panel has all of its layer's copper and no other, where the model has it" (sample: Sample) {
   job = sample.job()
-  (page, groups) = (page_of(job), members(draw_job(job), `<g class="net"`))
-  expect groups.size == job.nets().size
-  for index, net in job.nets() {
-    runs = job.runs_of(net).map(
-      ((from, to)) => copy [
-        page.x(from.x),
-        page.y(from.y),
-        page.x(to.x),
-        page.y(to.y),
-        page.length(2 * from.radius),
-      ][..]
-    )
-    pads = job.pads_of(net).map(pad => page.outline(job.pad(pad)))
-    wanted = runs + pads + job.vias_of(net).map(via => page.ring(via))
-    expect groups[index].size == wanted.size
-    for at, element in groups[index] { expect starts_near(numbers(element), wanted[at]) }
+  (page, drawn) = (page_of(job), panels(draw_job(job)))
+  expect drawn.size == job.layers().size
+  for layer in job.layers() {
+    groups = members(drawn[layer], `<g class="net"`)
+    expect groups.size == job.nets_on(layer).size
+    for index, net in job.nets_on(layer) {
+      runs = job.runs_on(net, layer).map(
+        ((from, to)) => copy [
+          page.x(from.x),
+          page.y(from.y),
+          page.x(to.x),
+          page.y(to.y),
+          page.length(2 * from.radius),
+        ][..]
+      )
+      pads = job.pads_on(net, layer).map(pad => page.outline(pad))
+      wanted = runs + pads + job.vias_on(net, layer).map(via => page.ring(via))
+      expect groups[index].size == wanted.size
+      for at, element in groups[index] { expect starts_near(numbers(element), wanted[at]) }
+    }
+  }
+}
+
+test "a panel labels just the nets that have pads on its layer" (sample: Sample) {
+  job = sample.job()
+  for layer, drawn in panels(draw_job(job)) {
+    for net in job.nets() {
+      expect drawn.count(">{net.name}</text>") == min(job.pads_on(net, layer).size, 1)
+    }
   }
 }
 
@@ -233,15 +258,17 @@ fn Page.depth(self, blob: Blob, x: F64, y: F64) -> F64 {
 
 test "each tick lies wholly on the pad, trace or via that it marks" (sample: Sample) {
   job = sample.job()
-  (page, groups) = (page_of(job), members(draw_job(job), `<g class="short-covered"`))
-  for index, net in job.nets().filter(net => job.is_short_covered(net)) {
-    var marked = job.pads_of(net).map(pad => job.pad(pad))
-    if marked.is_empty() { marked.push(job.blobs_of(net)[0]) }
-    expect groups[index].size == marked.size
-    for at, blob in marked {
-      [x, y, radius, ..] = numbers(groups[index][at]) else panic("a tick has a place and a size")
-      expect radius > 1.0
-      expect radius < page.depth(blob, x, y) + 0.002
+  page = page_of(job)
+  for layer, drawn in panels(draw_job(job)) {
+    groups = members(drawn, `<g class="short-covered"`)
+    ticked = job.nets().map(net => job.ticked_on(net, layer)).filter(blobs => not blobs.is_empty())
+    for index, marked in ticked {
+      expect groups[index].size == marked.size
+      for at, blob in marked {
+        [x, y, radius, ..] = numbers(groups[index][at]) else panic("a tick has a place and a size")
+        expect radius > 1.0
+        expect radius < page.depth(blob, x, y) + 0.002
+      }
     }
   }
 }
@@ -276,11 +303,15 @@ test "a trace's tick doesn't reach the next trace" {
 
 test "each stop of the route is on its pad, and names it" (sample: Sample) {
   job = sample.job()
-  (page, stops) = (page_of(job), elements(draw_job(job), `<circle class="stop"`))
-  expect stops.size == job.route().size
-  for at, pad in job.route() {
-    expect starts_near(numbers(stops[at]), [page.x(job.pad(pad).x), page.y(job.pad(pad).y)])
-    expect stops[at].contains("<title>Stop {at + 1}: p{pad}</title>")
+  (page, svg) = (page_of(job), draw_job(job))
+  expect svg.count(`class="stop"`) == job.route().size
+  for layer, drawn in panels(svg) {
+    stops = elements(drawn, `<circle class="stop"`)
+    expect stops.size == job.stops_on(layer).size
+    for at, (number, pad) in job.stops_on(layer) {
+      expect starts_near(numbers(stops[at]), [page.x(job.pad(pad).x), page.y(job.pad(pad).y)])
+      expect stops[at].contains("<title>Stop {number}: p{pad}</title>")
+    }
   }
 }
 
@@ -288,4 +319,55 @@ test "a hop's arrow points to the next stop" {
   board = "pad a A round 0 0 1\npad b B round 5 0 1\npad c C round 5 5 1"
   arrows = elements(draw(board, route: "a b c a"), `<path d="M3 0`)
   expect arrows.map(arrow => numbers(arrow.cut_text("rotate").1 else "")[0]) == [0.0, -90.0, 135.0]
+}
+
+// The copper is 10.6 by 1 mm, so a millimetre is 100 pixels, and a panel is 180 high.
+const two_sides = """
+  layers front <mid> back
+  pad a A round 0.5 0 1 on front
+  pad b B round 3 0 1 on back to <mid>
+  pad c C round 6 0 1
+  pad d D round 10.1 0 1 on back
+  """
+
+test "the titled panels stand under one heading, top first, and fit the page" {
+  svg = draw(two_sides)
+  expect svg.count("Net coverage") == 1 and svg.count("Probe route") == 1
+  expect svg.contains(`viewBox="0 0 1200 810"`)
+  expect panels(svg).size == 3
+  for layer, name in ["front", "&lt;mid&gt;", "back"] {
+    expect panels(svg)[layer].lines()[..3] == [
+      " transform=\"translate(0 {40 + 220 * layer})\">",
+      "<text x=\"30\" y=\"110\" font-size=\"18\" font-weight=\"bold\">{name}</text>",
+      `<rect x="30" y="120" width="1140" height="180" rx="12" fill="#1b252d"/>`,
+    ]
+  }
+}
+
+test "a layer has a panel even if it's empty, or the only one" {
+  expect draw("layers only").contains(">only</text>")
+  expect panels(draw("layers top bottom")).size == 2
+}
+
+fn hop_paths(svg: Str) -> List<Text> {
+  elements(svg, `<path class="hop"`).map(hop => "{hop.split('"').get(3) else ""}")
+}
+
+test "each panel joins its own stops, and no line runs between panels" {
+  expect panels(draw(two_sides, route: "a b c d a")).map(drawn => hop_paths(drawn))
+    == [["M120 210L670 210", "M670 210L120 210"], [], ["M370 210L1080 210"]]
+}
+
+test "a stop looks just as it would if the board were one plane" (sample: Sample) {
+  job = sample.job()
+  flat = Job { ..job, layer_count: 0 }
+  expect elements(draw_job(job), `<circle class="stop"`).sorted()
+    == elements(draw_job(flat), `<circle class="stop"`).sorted()
+}
+
+test "a net with no pads has one tick, in the highest panel of its first trace or via" {
+  (via, trace) = ("via A 0 0 1 on L3 to L1", "trace A 1 0 0 5 0 on L2")
+  (first, second, ticks) = each((via, trace, [0, 1, 0, 0]), (trace, via, [0, 0, 1, 0]))
+  svg = draw("layers L0 L1 L2 L3\n{first}\n{second}\ntrace A 1 0 0 5 0 on L0")
+  expect panels(svg).map(drawn => drawn.count(`class="tick"`)) == ticks
 }
