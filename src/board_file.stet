@@ -68,6 +68,7 @@ spec fn are_named(stack: Stack, names: [Str]) -> Bool {
 }
 
 spec fn matches_lines(board: Board, file_lines: [Str]) -> Bool {
+  opaque
   (every line in file_lines { was_read(board, words_of(line)) }) and every net: Text {
     every shape: Shape {
       every span: Span {
@@ -101,33 +102,65 @@ pub fn read_board(text: Str) -> Board {
     invariant 0 <= done <= lines_of(text).size
     invariant matches_lines(board, lines_of(text)[..done])
     invariant has_no_other_pads(board, lines_of(text)[..done])
+    invariant if is_bare(board) { are_blank(lines_of(text)[..done]) }
 
     prove done < lines_of(text).size and words == words_of(lines_of(text)[done])
+    spec before = board
     add_row(edit board, words)
+    proof one_more_line_matches(before, board, lines_of(text), done)
     spec done += 1
   })
 
   board
 }
 
-fn add_row(edit board: Board, words: [Str]) {
-  claim if succeeds { was_read(board, words) }
-  claim if succeeds { keeps_pads(board, old board) }
-  claim every name: Text {
-    if board.pads.find(name) is not none {
-      (old board).pads.find(name) is not none or names_pad(words, name)
+// Only a bare board can be given layers, so they never change the meaning of an earlier line.
+spec fn is_bare(board: Board) -> Bool { board.stack.size == 0 and board.nets.by_id.size() == 0 }
+
+spec fn are_blank(file_lines: [Str]) -> Bool {
+  every line in file_lines { words_of(line).size == 0 }
+}
+
+// The board has what it had before, and just the copper that the row gives.
+spec fn has_grown_by_row(board: Board, before: Board, row: [Str]) -> Bool {
+  opaque
+  was_read(board, row) and keeps_pads(board, before) and every net: Text {
+    every shape: Shape {
+      every span: Span {
+        has_copper(board, net, shape, span)
+          == (has_copper(before, net, shape, span) or gives(board.stack, row, net, shape, span))
+      }
     }
   }
+}
 
-  claim if succeeds {
+proof fn one_more_line_matches(before: Board, board: Board, file_lines: [Str], done: Int) {
+  require 0 <= done < file_lines.size
+  require matches_lines(before, file_lines[..done])
+  require has_grown_by_row(board, before, words_of(file_lines[done]))
+  require identical(board.stack, before.stack) or are_blank(file_lines[..done])
+  claim matches_lines(board, file_lines[..done + 1])
+
+  prove every line in file_lines[..done] { was_read(board, words_of(line)) }
+  prove every line in file_lines[..done] {
     every net: Text {
       every shape: Shape {
         every span: Span {
-          has_copper(board, net, shape, span)
-            == (has_copper(old board, net, shape, span)
-              or gives(board.stack, words, net, shape, span))
+          gives(board.stack, words_of(line), net, shape, span)
+            == gives(before.stack, words_of(line), net, shape, span)
         }
       }
+    }
+  }
+}
+
+fn add_row(edit board: Board, words: [Str]) {
+  claim if succeeds { has_grown_by_row(board, old board, words) }
+  claim identical(board.stack, (old board).stack) or is_bare(old board)
+  claim if succeeds and is_bare(board) { is_bare(old board) and words.size == 0 }
+  claim every name: Text {
+    if board.pads.find(name) is not none {
+      (old board).pads.find(name) is not none or names_pad(words, name)
     }
   }
 
@@ -209,9 +242,11 @@ fn read_name(word: Str) -> Name {
 fn add_strokes(edit board: Board, net_name: Name, strokes: [Stroke], span: Span) {
   claim has_grown_by_strokes(board, old board, net_name, strokes, span)
   claim identical(board.pads, (old board).pads)
+  claim if strokes.size > 0 { board.nets.by_id.size() > 0 }
 
   for index, stroke in strokes {
     invariant has_grown_by_strokes(board, old board, net_name, strokes[..index], span)
+    invariant if index > 0 { board.nets.by_id.size() > 0 }
 
     board.add_track(net_name, Track { stroke, span, is_via: false })
   }
@@ -317,7 +352,7 @@ fn read_outline(x: Str, y: Str, width: Str, height: Str) -> Rectangle {
 
 fn read_strokes(width: Str, numbers: [Str]) -> List<Stroke> {
   // There's a stroke of the given width from each point to the next.
-  claim if succeeds { numbers.size == 2 * (result.size + 1) }
+  claim if succeeds { result.size > 0 and numbers.size == 2 * (result.size + 1) }
   claim if succeeds {
     every at, stroke in result {
       2 * stroke.radius == read_length(width)

@@ -112,6 +112,12 @@ pub fn assess(board: Board, clearance: Length, log: [Measurement]) -> List<Cover
   claim every coverage in result { are_islands(board, log, coverage.net, coverage.islands) }
 
   neighbours = find_neighbours(board, clearance)
+  prove every a: NetId {
+    every b: NetId {
+      are_linked(neighbours, a, b) == are_neighbours(board, clearance, a, b)
+    }
+  }
+
   measured = measured_pairs(board, log)
   leaders = island_leaders(board, log)
   nets = board.in_name_order(board.nets.by_id.ids())
@@ -158,18 +164,51 @@ fn unmeasured_neighbours(
 ) -> List<Neighbour> {
   claim every other: NetId {
     (any neighbour in result { neighbour.net == other })
-      == ((any links in neighbours { links.has(net, other) }) and not measured.has((net, other)))
+      == (are_linked(neighbours, net, other) and not measured.has((net, other)))
   }
 
-  others = neighbours.flat_map(links => links.rights_of(net))
-  Set.of(others.filter(other => not measured.has((net, other))))
-    .keys()
+  claim every neighbour in result {
+    are_linked_on(neighbours, net, neighbour.net, neighbour.layers)
+  }
+
+  linked_nets(net, neighbours)
+    .filter(other => not measured.has((net, other)))
     .map(other => Neighbour { net: other, layers: shared_layers(net, other, neighbours) })
 }
 
+spec fn are_linked(neighbours: [Neighbours], a: NetId, b: NetId) -> Bool {
+  any layer in 0..neighbours.size { neighbours[layer].has(a, b) }
+}
+
+spec fn are_linked_on(neighbours: [Neighbours], a: NetId, b: NetId, listed: [Layer]) -> Bool {
+  is_top_first(listed) and every layer: Layer {
+    listed.has(layer) == (layer < neighbours.size and neighbours[layer].has(a, b))
+  }
+}
+
+fn linked_nets(net: NetId, neighbours: [Neighbours]) -> List<NetId> {
+  claim every other: NetId { result.has(other) == are_linked(neighbours, net, other) }
+
+  var others = Set<NetId>()
+  for index, links in neighbours {
+    invariant every other: NetId {
+      others.has(other) == are_linked(neighbours[..index], net, other)
+    }
+
+    others.extend(links.rights_of(net))
+  }
+
+  others.keys()
+}
+
 fn shared_layers(net: NetId, other: NetId, neighbours: [Neighbours]) -> List<Layer> {
+  claim are_linked_on(neighbours, net, other, result)
+
   var shared = List<Layer>()
   for layer, links in neighbours {
+    invariant are_linked_on(neighbours[..layer], net, other, shared)
+    invariant every earlier in shared { earlier < layer }
+
     if links.has(net, other) { shared.push(layer) }
   }
 

@@ -14,6 +14,7 @@ pub spec fn are_neighbours_on(
   a: NetId,
   b: NetId,
 ) -> Bool {
+  opaque
   a != b and any first: Piece {
     any second: Piece {
       board.has_piece(first)

@@ -116,6 +116,22 @@ fn mark_of(board: Board, layer: Layer, net: NetId) -> Mark {
   Mark { net, targets: [] }
 }
 
+// So each short-covered net has a tick in some panel.
+pub proof fn every_net_can_be_ticked(board: Board, net: NetId) {
+  require board.nets.has(net)
+  claim any layer: Layer {
+    any target: Ticked {
+      layer <= bottom_of(board.stack) and target.is_due(board, layer, net)
+    }
+  }
+
+  if board.net_pads.members_of(net).first() is some(pad) {
+    prove Ticked.pad(pad).is_due(board, board.pads.at(pad).span.top, net)
+  } else if board.net_tracks.members_of(net).first() is some(track) {
+    prove Ticked.track(track).is_due(board, board.tracks.at(track).span.top, net)
+  }
+}
+
 pub fn marks(board: Board, view: View, layer: Layer, nets: [Coverage]) -> List<Html> {
   claim result.size == nets.count(net => net.is_short_covered())
 
