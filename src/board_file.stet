@@ -15,7 +15,14 @@ const via_usage = "expected via NET X Y DIAMETER"
 // A line's shape goes up to the word `on`, which begins its ending. Callers leave out the names
 // before the shape, since one of those may be `on` too.
 fn shape_of(words: [Str]) -> [Str] { words[..ending_start(words)] }
-fn ending_of(words: [Str]) -> [Str] { words[ending_start(words)..] }
+
+fn ending_of(words: [Str]) -> [Str] {
+  claim shape_of(words) + result == words
+  claim result is [] | ["on", ..]
+
+  words[ending_start(words)..]
+}
+
 fn ending_start(words: [Str]) -> Size { words.find_where(word => word == "on") else words.size }
 
 spec fn ends_with_span(stack: Stack, words: [Str], span: Span) -> Bool {

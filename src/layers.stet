@@ -13,6 +13,8 @@ pub type Stack = List<Name> where it.size <= max_layers
 pub fn bottom_of(stack: Stack) -> Layer { max(stack.size - 1, 0) }
 
 pub fn layers_of(stack: Stack) -> List<Layer> {
+  claim result.size == max(stack.size, 1) and every at, layer in result { layer == at }
+
   List.filled_by(bottom_of(stack) + 1, layer => layer)
 }
 

@@ -8,10 +8,34 @@ import ./view { Frame, Spot, View, px }
 
 fn pad_frame(board: Board, view: View, pad: PadId) -> Frame { view.frame(board.pads.at(pad).shape) }
 
+// The probe touches a pad from the top if it can, and otherwise from the bottom.
+spec fn stops_on(board: Board, pad: PadId, layer: Layer) -> Bool {
+  board.pads.get(pad) is some(found)
+    and if found.span.top == 0 { layer == 0 } else { layer == board.stack.size - 1 }
+}
+
 // Returns the positions in the route of the stops that are drawn in the layer's panel.
 fn choose_stops(board: Board, layer: Layer, pads: [PadId]) -> List<Size> {
+  // The panel has its own stops, in order, each once.
+  claim every j in 0..result.size {
+    result[j] < pads.size and every i in 0..j { result[i] < result[j] }
+  }
+
+  claim every index, pad in pads { result.has(index) == stops_on(board, pad, layer) }
+
+  // No stop is in a panel that doesn't show its pad.
+  claim every index in result {
+    board.pads.get(pads[index]) is some(found) and found.span.top <= layer <= found.span.bottom
+  }
+
   var stops = List<Size>()
   for index, pad in pads {
+    invariant every j in 0..stops.size {
+      stops[j] < index and every i in 0..j { stops[i] < stops[j] }
+    }
+
+    invariant every at in 0..index { stops.has(at) == stops_on(board, pads[at], layer) }
+
     side = if board.pads.at(pad).span.top == 0 { 0 } else { bottom_of(board.stack) }
     if side == layer { stops.push(index) }
   }

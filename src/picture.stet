@@ -1,6 +1,6 @@
 // Draws the board as SVG.
 import markup
-import ./board { Board, PadId }
+import ./board { Board, PadId, TrackId }
 import ./coverage { Coverage }
 import ./geometry { Length, Shape, Stroke }
 import ./layers { Layer, layers_of }
@@ -19,6 +19,8 @@ pub fn picture(board: Board, clearance: Length, nets: [Coverage], route: [PadId]
   }
 
   claim never uses overlay.tick except [overlay.tick_on, heading]
+
+  claim every wanted in layers_of(board.stack) { panel(layer: wanted, nets: nets) called }
 
   view = View.new(board, board_top)
   bottom = view.top + view.height() + panel_offset(board, view, layers.bottom_of(board.stack))
@@ -39,7 +41,31 @@ fn panel_offset(board: Board, view: View, layer: Layer) -> F64 {
   title_height + F64(layer) * (view.height() + title_height)
 }
 
+spec fn has_pad_on(board: Board, layer: Layer, shape: Shape) -> Bool {
+  any pad: PadId {
+    board.pads.get(pad) is some(found)
+      and found.shape == shape
+      and found.span.top <= layer <= found.span.bottom
+  }
+}
+
+spec fn has_track_on(board: Board, layer: Layer, stroke: Stroke, is_via: Bool) -> Bool {
+  any track: TrackId {
+    board.tracks.get(track) is some(found)
+      and found.stroke == stroke
+      and found.is_via == is_via
+      and found.span.top <= layer <= found.span.bottom
+  }
+}
+
 fn panel(board: Board, view: View, layer: Layer, nets: [Coverage], route: [PadId]) -> Html {
+  claim every net in nets { copper(layer: layer, coverage: net) called }
+
+  // No copper from another layer is drawn.
+  claim before pad_shape(_, shape) { has_pad_on(board, layer, shape) }
+  claim before line(_, stroke) { has_track_on(board, layer, stroke, false) }
+  claim before ring(_, via) { has_track_on(board, layer, via, true) }
+
   contents: Html = """
     <rect x="{px(margin)}" y="{px(view.top)}" width="{px(page_width - 2.0 * margin)}" height="{px(view.height())}" rx="12" fill="{css(palette.laminate)}"/>
     {nets.map(net => copper(board, view, layer, net))}{overlay.route(board, view, layer, route)}
@@ -89,13 +115,36 @@ fn route_dot(x: F64, progress: F64) -> Html {
 
 // A net's copper on the layer, with a title that a browser shows when the pointer is over it.
 fn copper(board: Board, view: View, layer: Layer, coverage: Coverage) -> Html {
-  tracks = board.tracks_on(coverage.net, layer).map(track => board.tracks.at(track))
+  // None of it is left out.
+  claim every pad in board.pads_on(coverage.net, layer) {
+    pad_shape(shape: board.pads.at(pad).shape) called
+  }
+
+  claim every id in board.tracks_on(coverage.net, layer) {
+    track = board.tracks.at(id)
+    if track.is_via { ring(via: track.stroke) called } else { line(stroke: track.stroke) called }
+  }
+
+  tracks = board.tracks_on(coverage.net, layer)
   pads = board.pads_on(coverage.net, layer).map(pad => pad_shape(view, board.pads.at(pad).shape))
   if tracks.is_empty() and pads.is_empty() { return "" }
 
   kind = grade(coverage)
-  traces = tracks.filter(track => not track.is_via).map(trace => line(view, trace.stroke))
-  vias = tracks.filter(track => track.is_via).map(via => ring(view, via.stroke))
+  var traces = List<Html>(), vias = List<Html>()
+  for at, id in tracks {
+    invariant every earlier in tracks[..at] {
+      drawn = board.tracks.at(earlier)
+      if drawn.is_via { ring(via: drawn.stroke) called } else { line(stroke: drawn.stroke) called }
+    }
+
+    track = board.tracks.at(id)
+    if track.is_via {
+      vias.push(ring(view, track.stroke))
+    } else {
+      traces.push(line(view, track.stroke))
+    }
+  }
+
   """
     <g class="net" fill="{css(kind.pad_colour())}" stroke="{css(kind.trace_colour())}"><title>{board.nets.at(coverage.net).name}: {kind.title}</title>
     {traces}{pads}{vias}</g>

@@ -32,15 +32,17 @@ fn need_lines(board: Board, need: Need) -> List<Text> {
     if short.measurement is some(entry) { result[1 + at].ends_with(measure(board, entry)) }
   }
 
+  claim every at, short in need.shorts {
+    result[1 + at].starts_with(short_start(board, short.other))
+  }
+
   claim every at, open in need.opens {
     result[1 + need.shorts.size + at].ends_with(measure(board, open))
   }
 
   var lines: List<Text> = [board.nets.at(need.net).name]
   lines.append(
-    need.shorts.map(
-      short => "  short to {neighbour_text(board, short.other)}: {short_advice(board, need.net, short)}"
-    )
+    need.shorts.map(short => short_start(board, short.other) + short_advice(board, need.net, short))
   )
   lines.append(need.opens.map(open => "  open: {measure(board, open)}"))
   lines
@@ -53,10 +55,10 @@ fn summary(incomplete: Size, total: Size) -> Text {
   "{incomplete.with_commas()} of {total.with_noun("net", "nets")} still {verb} a measurement:"
 }
 
-fn neighbour_text(board: Board, other: Neighbour) -> Text {
+fn short_start(board: Board, other: Neighbour) -> Text {
   name = board.nets.at(other.net).name
-  if board.stack.is_empty() { return name }
-  "{name} on {other.layers.map(layer => board.stack[layer]).join(" ")}"
+  if board.stack.is_empty() { return "  short to {name}: " }
+  "  short to {name} on {other.layers.map(layer => board.stack[layer]).join(" ")}: "
 }
 
 fn short_advice(board: Board, net: NetId, short: Short) -> Text {
