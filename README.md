@@ -12,21 +12,35 @@ The report begins like this, and example/report.txt has all of it:
       short to LED: measure R3.2 U1.7
       open: measure R3.2 D1.A
 
-Two nets are *neighbours* if the gap between their copper is at most the clearance, which is in millimetres. A net is *short-covered* if the log has a measurement between it and each of its neighbours, at any of their pads. It's *open-covered* if measurements between its own pads join them all.
+Two nets are *neighbours* if, on some layer, the gap between their copper is at most the clearance, which is in millimetres. A net is *short-covered* if the log has a measurement between it and each of its neighbours, at any of their pads. It's *open-covered* if measurements between its own pads join them all.
 
-In the picture, a net is green if it's covered for both, blue for shorts only, yellow for opens only and orange for neither. A short-covered net has a tick on each pad. The route has a dot at each stop, and goes from white to violet. In a browser, point at copper to see its net, or at a dot to see its pad.
+example/layered has a four-layer board, with its report at the same clearance. On a board with layers, a short line names each layer on which the two nets are neighbours, top first. One measurement covers them all.
+
+      short to SDA on top in1 in2 bottom: measure J1.4 J1.3
+
+In the picture, a net is green if it's covered for both, blue for shorts only, yellow for opens only and orange for neither. A short-covered net has a tick on each pad. A via is a ring with a dark centre. The route has a dot at each stop, and goes from white to violet. In a browser, point at copper to see its net, or at a dot to see its pad.
+
+A board with layers has a panel for each, top first. They all show the same area at the same scale, seen from above. A stop is in the top panel if its pad reaches that layer, and otherwise in the bottom one. Each panel joins its own stops, which keep their numbers and colours from the whole route.
 
 The exit code is 0 even if nets still need a measurement. It's 1 for a bad line in a file, 2 for a bad argument or a file that can't be read, and 3 if the output couldn't be written. If the report is piped to a command that stops reading, such as `head`, it can be 141.
 
 ## The files
 Words are separated by spaces or tabs, and a word that starts with `#` begins a comment. Lengths are in millimetres, with up to six decimals, and y points up.
 
-The **board** has a pad or a trace on each line. A pad's X and Y are its centre, and no two pads have the same name. A trace has round ends and two or more points.
+The **board** has a pad, a trace or a via on each line. A pad's X and Y are its centre, and no two pads have the same name. A trace has round ends and two or more points. A via is round, can't be probed and needs no open test.
 
     pad NAME NET round X Y DIAMETER
     pad NAME NET rect X Y WIDTH HEIGHT
     pad NAME NET oval X Y WIDTH HEIGHT
     trace NET WIDTH X Y X Y ...
+    via NET X Y DIAMETER
+
+A board is one plane, unless it lists 1 to 64 different layers, from top to bottom, once and before any copper. Then each trace must end with `on LAYER`. A pad or a via may end with that too, or with `on LAYER to LAYER`, in either order, for those two and every layer between. With neither, it goes through all the layers. A pad must reach the top or the bottom layer, but a via may be buried.
+
+    layers top in1 in2 bottom
+    pad J1.4 GND round 3 1.38 1.7
+    trace GND 0.8 3 1.38 30 1.38 on in1
+    via GND 30 1.38 0.6 on top to in1
 
 The **route** is the names of the pads that the probe visits, in order, with any number on a line.
 
@@ -38,26 +52,29 @@ These hold for all inputs, in any run that doesn't panic or run out of memory.
 **Reading the files**
 
 Splitting a file into lines is only tested, and these start from its lines.
-- A board that's accepted gives each net just the copper that its lines describe, with their centres, sizes and bends. No line is skipped unless it's blank or a comment. Which boards are refused is only tested.
+- A board that's accepted gives each net just the copper that its lines describe, with their centres, sizes, bends and layers. No line is skipped unless it's blank or a comment. Which boards are refused is only tested.
 - A length is just the decimal number that Stet's library reads from its word, and one up to a kilometre is never rounded.
-- Every pad and trace belongs to exactly one net. Each pad has the name and the net on its line, the board has no other pads, and adding one never moves another.
+- If the file has a `layers` line, the board has those layers, in that order. All copper is on the board's layers, and every pad reaches the top or the bottom one.
+- Every pad, trace and via belongs to exactly one net. Each pad has the name and the net on its line, the board has no other pads, and adding one never moves another.
 - The route's stops and the log's measurements are those in their files, in order, with none added or dropped. A route is accepted exactly when all its pads are on the board, and a log when each line names two different pads that are.
 
 **Coverage**
-- Two nets are neighbours exactly when some point of one's copper is within the clearance of some point of the other's. That's stated for points with rational coordinates, and with none of the code's distance formulas, which never overflow.
-- If A is a neighbour of B, then B is a neighbour of A.
-- Every net is assessed, once. It's short-covered exactly when the log has a measurement between it and each of its neighbours, and its list of unmeasured neighbours is exact too.
+- Two nets are neighbours on a layer exactly when some point of one's copper on that layer is within the clearance of some point of the other's. A pad or a via counts on every layer that it passes through. That's stated for points with rational coordinates, and with none of the code's distance formulas, which never overflow.
+- If A is a neighbour of B on a layer, then B is a neighbour of A on that layer.
+- Every net is assessed, once. It's short-covered exactly when the log has a measurement between it and each of its neighbours, and its list of unmeasured neighbours is exact too. Each of those comes with just the layers on which the two are neighbours, top first.
 - A net is open-covered exactly when measurements between its own pads join them all, directly or in a chain.
 
 **The report and the picture**
-- The report lists a net exactly when it isn't covered for both shorts and opens, and has a line for each measurement that it needs. The wording of the lines, and joining them into one text, are only tested.
+- The report lists a net exactly when it isn't covered for both shorts and opens, and has a line for each measurement that it needs. A short line is made from its neighbour and those layers. The wording of the lines, including the layers' names, and joining them into one text, are only tested.
 - Once those measurements are added to the log, every net is open-covered, and has been measured against each neighbour unless one of the two has no pad.
-- The nets that are chosen for ticks are just the short-covered ones. Each gets a tick for every pad, and at least one, and no tick is chosen for another net's copper. The kind of colour that's chosen for a net matches its coverage. Where a tick lands, and writing the ticks and colours into the SVG, are only tested.
+- The nets that are chosen for ticks are just the short-covered ones. Each gets a tick for every pad, in each panel that shows the pad. With no pads it gets just one, in the highest panel of its first trace or via. No other tick is chosen. The kind of colour that's chosen for a net matches its coverage. Where a tick lands, and writing the ticks and colours into the SVG, are only tested.
+- A panel is drawn for each layer. It draws every pad, trace and via that an assessed net has on that layer, and none from another. Where they land, writing them into the SVG, and that it's the `via` lines which become rings, are only tested.
+- Each stop is chosen for one panel, in order: the top one if its pad reaches that layer, and otherwise the bottom one. That panel shows its pad. Drawing and joining the stops are only tested.
 - The command assesses the board and the log that it read, at the clearance that it was given. The picture and the report are made from that assessment, with the same board, clearance, route and log. If it succeeds, it has passed the picture to be saved, and has printed the report. That each file is read from the right argument, and the saving itself, are only tested.
 
 ## What's only tested
-Most of these are compared with a plain model, on generated boards that have traces, pads of each shape and nets without pads.
+Most of these are compared with a plain model, on generated boards that have up to four layers or none, traces, vias, pads of each shape and nets without pads.
 - The report's text and order, and its warning about pads that are off the route.
-- The SVG: where the copper and the route are drawn, that each tick lies wholly on its own copper, the colours, the labels and the counts in the heading.
+- The SVG: the panels' titles and places, where the copper and the route are drawn, that each tick lies wholly on its own copper, the colours, the labels and the counts in the heading.
 - Line breaks, names with hidden characters, the messages and exit codes for bad input, and that the picture is saved whole or not at all, and never over an input.
-- A grid of 22,500 nets and 45,000 pads, which takes about a second. NOTES.md has the layouts that are slower.
+- A grid of 22,500 nets and 45,000 pads, which takes about a second, and a four-layer one of 20,000 nets, which takes under two. NOTES.md has the layouts that are slower.
