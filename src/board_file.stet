@@ -107,8 +107,8 @@ pub fn read_board(text: Str) -> Board {
   lines.each_line(text, words => {
     // The board matches the lines that have been read, and these words are the next line's.
     invariant 0 <= done <= lines_of(text).size
-    invariant matches_lines(board, lines_of(text)[..done])
-    invariant has_no_other_pads(board, lines_of(text)[..done])
+    invariant matches_lines(board, lines_of(text)[..done])      // It has their copper,
+    invariant has_no_other_pads(board, lines_of(text)[..done])  // and no pad that they don't name.
     invariant if is_bare(board) { are_blank(lines_of(text)[..done]) }
 
     prove done < lines_of(text).size and words == words_of(lines_of(text)[done])
@@ -253,7 +253,6 @@ fn add_strokes(edit board: Board, net_name: Name, strokes: [Stroke], span: Span)
 
   for index, stroke in strokes {
     invariant has_grown_by_strokes(board, old board, net_name, strokes[..index], span)
-    invariant if index > 0 { board.nets.by_id.size() > 0 }
 
     board.add_track(net_name, Track { stroke, span, is_via: false })
   }

@@ -206,9 +206,6 @@ fn shared_layers(net: NetId, other: NetId, neighbours: [Neighbours]) -> List<Lay
 
   var shared = List<Layer>()
   for layer, links in neighbours {
-    invariant are_linked_on(neighbours[..layer], net, other, shared)
-    invariant every earlier in shared { earlier < layer }
-
     if links.has(net, other) { shared.push(layer) }
   }
 

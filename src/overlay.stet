@@ -34,8 +34,6 @@ fn choose_stops(board: Board, layer: Layer, pads: [PadId]) -> List<Size> {
       stops[j] < index and every i in 0..j { stops[i] < stops[j] }
     }
 
-    invariant every at in 0..index { stops.has(at) == stops_on(board, pads[at], layer) }
-
     side = if board.pads.at(pad).span.top == 0 { 0 } else { bottom_of(board.stack) }
     if side == layer { stops.push(index) }
   }

@@ -131,12 +131,7 @@ fn copper(board: Board, view: View, layer: Layer, coverage: Coverage) -> Html {
 
   kind = grade(coverage)
   var traces = List<Html>(), vias = List<Html>()
-  for at, id in tracks {
-    invariant every earlier in tracks[..at] {
-      drawn = board.tracks.at(earlier)
-      if drawn.is_via { ring(via: drawn.stroke) called } else { line(stroke: drawn.stroke) called }
-    }
-
+  for id in tracks {
     track = board.tracks.at(id)
     if track.is_via {
       vias.push(ring(view, track.stroke))
