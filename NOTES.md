@@ -1,10 +1,10 @@
 # Notes
 
 ## Open questions
-None.
+- Which clearance holds between two nets whose clearances differ? The ticket "Let a net have its own clearance" gives each net the neighbours within its own, but SPEC.md says that the neighbour relation is symmetric. For now the larger one holds for both nets, which keeps rule 2 and never gives a tick too early. So a logic net 1 mm from a net with `clearance LIVE 2` needs that measurement too, and a clearance below `--clearance` only saves a measurement between two nets that both have one.
 
 ## Rules that must always hold
-1. A net is short-covered exactly when the log holds a measurement between it and every other net whose copper comes within the clearance on a shared layer, including the layers that a pad or a via passes through.
+1. A net is short-covered exactly when the log holds a measurement between it and every other net whose copper comes within the clearance of either net on a shared layer, including the layers that a pad or a via passes through. A net's clearance is the one on its `clearance` line, or else `--clearance`.
 2. If A is a neighbour of B on a layer, then B is a neighbour of A on that layer. On a board with layers, a short line names exactly those layers.
 3. Every pad belongs to exactly one net.
 4. The route touches only pads that exist on the board.
@@ -12,6 +12,8 @@ None.
 6. Every net that still needs a measurement is printed, and making the printed measurements is enough, except for a short to or from a net with no pads.
 7. The picture marks the short-covered nets, and no others. Each tick lies wholly on the copper that it marks.
 8. Each piece of copper is drawn in the panel of every layer that it's on, and in no other.
+9. A net with its own clearance is never short-covered until it has been measured against every net whose copper comes within that distance on a shared layer.
+10. A board with no `clearance` line keeps the exact report and picture that it had before there were such lines.
 
 ## Other rules
 - Nets whose copper touches or overlaps on a layer are neighbours like any others, and the one whose name comes later is drawn on top. The board's design isn't checked, so nothing has to join a net's copper on two layers.
@@ -19,9 +21,11 @@ None.
 - A net with no pads can't be probed. If it has neighbours, neither it nor they can ever be short-covered, and the report says why.
 - A measurement counts even if the route never visits one of its pads. The report warns of such pads.
 - A short-covered net with no pads has one tick, on whichever of its traces and vias comes first in the file, in the highest panel that shows that piece.
-- No name is reserved, so a pad, a net or a layer may be called `on`, `to`, `via` or `layers`.
+- No name is reserved, so a pad, a net or a layer may be called `on`, `to`, `via`, `layers` or `clearance`.
 - `on top to top` means that one layer for a pad or a via. It's refused for a trace, like any ending with `to`.
 - A `layers` line with one name still makes a board with layers. A layer with no copper still has a panel.
+- The heading counts every `clearance` line, even one that's the same as `--clearance`.
+- Only one bad line is reported, which is the first. But a `clearance` line for a net with no copper is only reported once the rest of the board's file is good, since a bad line may have been meant as that copper.
 - The log holds no readings, since coverage is about what was measured and not whether it passed. A line with a third word is refused, and so is a pad that's measured against itself.
 - A pad in the route or the log that isn't on the board is an error. Nothing is saved or printed after an error in the input.
 - Pads lie along the axes. There are no rotated pads, arcs or poured areas, so those have to be given as traces and pads that cover them. A pour is given as traces, since a `rect` is a pad that the report asks to probe.
