@@ -1,7 +1,7 @@
 // A board's copper: its nets, and the pads, traces and vias that belong to them.
 import idmap { Groups, Id, IdMap, NamedIdMap }
 import unicode
-import ./geometry { Shape, Stroke }
+import ./geometry { Length, Shape, Stroke }
 import ./layers { Layer, Span, Stack, bottom_of }
 
 // A name can be printed as it is, and copied from the report into the log.
@@ -31,6 +31,7 @@ pub type Board {
   pub readonly tracks: IdMap<Track> = IdMap.new(),
   pub readonly net_pads: Groups<Net, Pad> = Groups.new(),
   pub readonly net_tracks: Groups<Net, Track> = Groups.new(),
+  pub readonly own_clearances: Map<NetId, Length> = Map(),
 }
   // Every pad belongs to exactly one net of the board, since a group's member has only one owner.
   claim @net_pads.joins(@nets.by_id, @pads.by_id)
@@ -118,6 +119,12 @@ pub fn Board.add_track(edit self, net_name: Name, track: Track) {
 
   net = @nets.find_or_add_by(net_name, _ => Net { name: net_name })
   @net_tracks.put(net, @tracks.add(track))
+}
+
+pub fn Board.set_clearance(edit self, net: NetId, clearance: Length) {
+  require @nets.has(net)
+
+  @own_clearances[net] = clearance
 }
 
 pub fn Board.net_of(self, pad: PadId) -> NetId {

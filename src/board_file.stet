@@ -4,10 +4,11 @@
 //     pad R1.1 VCC rect 10 5 1.2 0.8 on top
 //     trace VCC 0.25 10 5 14 5 16 7 on top
 //     via VCC 16 7 0.6 on top to in2
+//     clearance VCC 2
 import ./board { Board, Name, Piece, Track, hidden_char }
 import ./geometry { Length, Point, Rectangle, Segment, Shape, Stroke }
 import ./layers { Span, Stack, max_layers, read_span }
-import ./lines { Problem, read_length, read_offset, lines_of, words_of }
+import ./lines { BadLine, Problem, read_length, read_offset, lines_of, words_of }
 
 const trace_usage = "expected trace NET WIDTH X Y X Y..."
 const via_usage = "expected via NET X Y DIAMETER"
@@ -53,11 +54,12 @@ spec fn has_copper(board: Board, net_name: Str, shape: Shape, span: Span) -> Boo
   board.nets.find(net_name) is some(net) and board.has_piece(Piece { net, shape, span })
 }
 
-// The row is blank, the board's layers, a trace, a via, or a pad that's on the board with its name,
-// net, shape and layers.
+// The row is blank, a clearance, the board's layers, a trace, a via, or a pad that's on the board
+// with its name, net, shape and layers.
 spec fn was_read(board: Board, row: [Str]) -> Bool {
   match row {
     [] => true
+    ["clearance", _, millimetres] => read_length(millimetres) returns _
     ["layers", _, ..] => are_named(board.stack, row[1..])
     ["pad", name, net, _, ..] => read_pad_shape(shape_of(row[3..])) returns shape
       and read_span(board.stack, ending_of(row[3..])) returns span
@@ -97,13 +99,16 @@ spec fn has_no_other_pads(board: Board, file_lines: [Str]) -> Bool {
   }
 }
 
+// A clearance may come before its net's copper, so it's kept by the net's name until the file ends.
+data ClearanceLine { number: Int, clearance: Length }
+type ClearanceLines = Map<Text, ClearanceLine>
+
 pub fn read_board(text: Str) -> Board {
   // Each net has just the copper that the file gives it, and each pad has its line's name and net.
   claim if succeeds { matches_lines(result, lines_of(text)) }
   claim if succeeds { has_no_other_pads(result, lines_of(text)) }
 
-  var board = Board.new([])
-  spec var done = 0
+  var board = Board.new([]), clearances = Map<Text, ClearanceLine>(), done = 0
   lines.each_line(text, words => {
     // The board matches the lines that have been read, and these words are the next line's.
     invariant 0 <= done <= lines_of(text).size
@@ -113,11 +118,12 @@ pub fn read_board(text: Str) -> Board {
 
     prove done < lines_of(text).size and words == words_of(lines_of(text)[done])
     spec before = board
-    add_row(edit board, words)
+    add_row(edit board, edit clearances, words, done + 1)
     proof one_more_line_matches(before, board, lines_of(text), done)
-    spec done += 1
+    done += 1
   })
 
+  set_clearances(edit board, clearances)
   board
 }
 
@@ -161,7 +167,7 @@ proof fn one_more_line_matches(before: Board, board: Board, file_lines: [Str], d
   }
 }
 
-fn add_row(edit board: Board, words: [Str]) {
+fn add_row(edit board: Board, edit clearances: ClearanceLines, words: [Str], line_number: Int) {
   claim if succeeds { has_grown_by_row(board, old board, words) }
   claim identical(board.stack, (old board).stack) or is_bare(old board)
   claim if succeeds and is_bare(board) { is_bare(old board) and words.size == 0 }
@@ -197,7 +203,26 @@ fn add_row(edit board: Board, words: [Str]) {
       is_via: true,
     })
     ["via", ..] => fail Problem { message: via_usage }
-    else => fail Problem { message: "expected layers, pad, trace or via, but found {words[0]}" }
+    ["clearance", net, millimetres] => {
+      name = read_name(net)
+      if clearances.has(name) {
+        fail Problem { message: "the net {name} already has a clearance" }
+      }
+
+      clearances[name] = ClearanceLine { number: line_number, clearance: read_length(millimetres) }
+    }
+    ["clearance", ..] => fail Problem { message: "expected clearance NET MM" }
+    else => fail Problem {
+      message: "expected layers, pad, trace, via or clearance, but found {words[0]}",
+    }
+  }
+}
+
+fn set_clearances(edit board: Board, clearances: ClearanceLines) {
+  for name, line in clearances {
+    net = board.nets.find(name)
+      else fail BadLine { number: line.number, message: "the net {name} has no copper" }
+    board.set_clearance(net, line.clearance)
   }
 }
 

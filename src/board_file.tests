@@ -47,7 +47,7 @@ test "a name may have any visible characters" {
 }
 
 test "a bad line is refused with its reason" {
-  expect refusal("arc a") == "1: expected layers, pad, trace or via, but found arc"
+  expect refusal("arc a") == "1: expected layers, pad, trace, via or clearance, but found arc"
   expect refusal(each("via", "via a", "via A 0 0", "via A 0 0 1 1"))
     == "1: expected via NET X Y DIAMETER"
   expect refusal("via A 0 0 0") == "1: a size must be more than 0"
@@ -67,6 +67,7 @@ test "damaged input is read or refused, without a panic" (position: u16, new_byt
   text = each(
     "pad a A oval 1e6 -1e6 1e6 2\npad b B rect 0 0 1 1\ntrace A 1 0 0 1 1 2 2",
     "layers a b c\npad a A round 0 0 1 on c to b\ntrace A 1 0 0 1 1 on a\nvia A 0 0 1 on b",
+    "clearance A 1e6\nlayers a\nvia A 0 0 1\nvia B 0 0 1\nclearance B 0.5",
   )
   var input = copy text.bytes
   index = Int(position) % input.size
@@ -161,4 +162,54 @@ test "a malformed ending is refused" {
   expect refusal("{four_layers}\nvia A 0 0 1 {ending}")
     == "2: expected the line to end with on LAYER or on LAYER to LAYER"
   expect refusal("{four_layers}\nvia A 0 0 1 on top to in3") == "2: the board has no layer in3"
+}
+
+fn own_clearances(text: Str) -> List<Text> {
+  board = read_board(text)
+  board.own_clearances.map(
+    (net, clearance) => "{board.nets.at(net).name} {lines.millimetres(clearance)}"
+  )
+}
+
+test "a clearance may stand anywhere, even before the layers" {
+  var rows: List<Text> = ["layers top", "via B 5 0 1", "via A 0 0 1"]
+  rows.insert(each(0..=3), "clearance A 2  # mains")
+  text = rows.join("\n")
+  expect own_clearances(text) == ["A 2"]
+  expect read_board(text).stack == ["top"] and spans(text).size == 2
+}
+
+test "a net with any kind of copper may have any clearance that's a length" {
+  copper = each("pad a on round 0 0 1", "trace on 1 0 0 1 1", "via on 0 0 1")
+  millimetres = each("0", "0.000001", "1000000")
+  expect own_clearances(
+    "clearance on {millimetres}\n{copper}\nvia clearance 0 0 1\nclearance clearance 3"
+  ) == ["on {millimetres}", "clearance 3"]
+}
+
+test "a bad clearance is refused with its reason" {
+  (line, reason) = each(
+    ("clearance", "expected clearance NET MM"),
+    ("clearance A", "expected clearance NET MM"),
+    ("clearance A 2 mm", "expected clearance NET MM"),
+    ("clearance A 2 on top", "expected clearance NET MM"),
+    ("clearance A -1", "-1 mm is negative"),
+    ("clearance A 1000001", "1000001 mm is more than a kilometre"),
+    ("clearance A 0.0000001", "expected millimetres with at most 6 decimals, but found 0.0000001"),
+    ("clearance A\u{a0} 2", "a name can't have the hidden character U+00A0"),
+    ("clearance a 2", "the net a has no copper"),
+    ("clearance top 2", "the net top has no copper"),
+  )
+  expect refusal("layers top\n\n{line}\npad a A round 0 0 1") == "3: {reason}"
+}
+
+test "a net has only one clearance, even if the layers come between" {
+  expect refusal("clearance A 2\nlayers top\nclearance A {each("2", "3")}\nvia A 0 0 1")
+    == "3: the net A already has a clearance"
+}
+
+test "the first bad line is reported, but missing copper only at the end" {
+  expect refusal("clearance A -1\nvia A") == "1: -1 mm is negative"
+  expect refusal("clearance B 1\nclearance A 1") == "1: the net B has no copper"
+  expect refusal("clearance A 1\nvia A") == "2: expected via NET X Y DIAMETER"
 }

@@ -225,6 +225,25 @@ test "a line that breaks a rule of the layers is a bad line" with scenarios {
   with_files(board, "", "", () => { expect run_command(command) == refused(1, message) })
 }
 
+test "a line that breaks a rule of clearances is a bad line" with scenarios {
+  live = "pad J1.1 LIVE round 0 0 2"
+  (board, message) = each(
+    (
+      "{live}\nclearance Live 2\npad J1.2 NEUTRAL round 9 0 2\n",
+      "board:2: the net Live has no copper",
+    ),
+    (
+      "clearance LIVE 2\n{live}\nclearance LIVE 2\n",
+      "board:3: the net LIVE already has a clearance",
+    ),
+    ("{live}\nclearance LIVE -1\n", "board:2: -1 mm is negative"),
+  )
+  with_files(board, "", "", () => {
+    expect run_command(command) == refused(1, message)
+    expect read_file("out.svg") is none
+  })
+}
+
 test "a bad argument exits with 2" with scenarios {
   with_files(row, "", "", () => {
     expect run_command("board route x -c 1 -o out.svg") == refused(2, "x: no such file or folder")
