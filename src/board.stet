@@ -127,6 +127,11 @@ pub fn Board.set_clearance(edit self, net: NetId, clearance: Length) {
   @own_clearances[net] = clearance
 }
 
+// `usual` is the clearance of the nets that don't have their own.
+pub fn Board.clearance_of(self, net: NetId, usual: Length) -> Length {
+  @own_clearances.get(net) else usual
+}
+
 pub fn Board.net_of(self, pad: PadId) -> NetId {
   require @pads.has(pad)
   claim @net_pads.owner_of(pad) == result

@@ -157,6 +157,118 @@ test "a buried via has neighbours on its own layers only" with scenarios {
   })
 }
 
+test "mains nets are tested across 2 mm, and logic nets across 0.5 mm" with scenarios {
+  board = """
+    clearance LIVE 2
+    clearance NEUTRAL 2
+    pad J1.1 LIVE round 0 0 2
+    pad J1.2 NEUTRAL round 3.5 0 2
+    pad U1.1 SCL rect 20 0 1 1
+    pad U1.2 SDA rect 22.5 0 1 1
+    pad U1.3 GND rect 24 0 1 1
+    """
+  with_files(board, "U1.2 U1.3", "U1.2 U1.3", () => {
+    expect run_command("board route log -c 0.5 -o out.svg") == printed([
+      "2 of 5 nets still need a measurement:",
+      "LIVE",
+      "  short to NEUTRAL: measure J1.1 J1.2",
+      "NEUTRAL",
+      "  short to LIVE: measure J1.2 J1.1",
+    ])
+  })
+}
+
+test "a gap of exactly a net's own clearance counts" with scenarios {
+  board = """
+    pad T1 L1 round 0 0 1
+    pad T2 L2 round 3 0 1
+    pad T3 L3 round 6.000001 0 1
+    clearance L1 2
+    clearance L2 2
+    clearance L3 2
+    """
+  with_files(board, "", "", () => {
+    expect run_command("board route log -c 0.5 -o out.svg") == printed([
+      "2 of 3 nets still need a measurement:",
+      "L1",
+      "  short to L2: measure T1 T2",
+      "L2",
+      "  short to L1: measure T2 T1",
+    ])
+  })
+}
+
+test "a net's own clearance may be smaller, or 0" with scenarios {
+  board = """
+    pad J2.1 DP rect 0 0 1 0.2
+    pad J2.2 DM rect 0 0.4 1 0.2
+    clearance DP 0.1
+    clearance DM 0
+    """
+  with_files(board, "", "", () => {
+    expect run_command("board route log -c 0.5 -o out.svg")
+      == printed(["Every net is covered for shorts and opens."])
+  })
+}
+
+test "a net's own clearance applies to its traces and vias, on their layers" with scenarios {
+  board = """
+    clearance LIVE 2 # mains
+    layers top in1 bottom
+    pad J1.1 LIVE round 0 0 1 on top
+    pad J1.2 NEUTRAL round 0 0 1 on bottom
+    trace LIVE 1 0 0 10 0 on in1
+    via NEUTRAL 10 2.5 1 on in1 to bottom
+    clearance NEUTRAL 2
+    """
+  with_files(board, "", "", () => {
+    expect run_command("board route log -c 0.5 -o out.svg") == printed([
+      "2 of 2 nets still need a measurement:",
+      "LIVE",
+      "  short to NEUTRAL on in1: measure J1.1 J1.2",
+      "NEUTRAL",
+      "  short to LIVE on in1: measure J1.2 J1.1",
+    ])
+  })
+}
+
+test "a net with its own clearance is the neighbour of a close net that has none" with scenarios {
+  board = """
+    clearance LIVE 2
+    pad J1.1 LIVE round 0 0 2
+    pad R1.1 SENSE round 1.9 0 1
+    pad U1.1 GND round 10 0 1
+    """
+  with_files(board, "", "", () => {
+    expect run_command("board route log -c 0.5 -o out.svg") == printed([
+      "2 of 3 nets still need a measurement:",
+      "LIVE",
+      "  short to SENSE: measure J1.1 R1.1",
+      "SENSE",
+      "  short to LIVE: measure R1.1 J1.1",
+    ])
+  })
+}
+
+test "a net that only another's clearance reaches needs that measurement too" with scenarios {
+  with_files(
+    "clearance LIVE 2\npad J1 LIVE round 0 0 2\npad R1 SENSE round 3 0 1",
+    "J1 R1",
+    "",
+    () => {
+      expect run_command(command) == printed([
+        "2 of 2 nets still need a measurement:",
+        "LIVE",
+        "  short to SENSE: measure J1 R1",
+        "SENSE",
+        "  short to LIVE: measure R1 J1",
+      ])
+      write_file("log", "R1 J1")
+      expect run_command(command) == printed(["Every net is covered for shorts and opens."])
+    },
+  )
+}
+
 // The report would ask to measure two pads that look alike, and that the log can't name that way.
 test "a pad whose name can't be printed is refused" with scenarios {
   with_files("pad a\u{1} A rect 0 0 1 1\npad a\u{2} B rect 1.1 0 1 1", "", "", () => {

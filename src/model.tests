@@ -27,14 +27,20 @@ pub const layer_names: List<Text> = ["top", "on", "to", "bottom"]
 type Depth = Int where 0 <= it <= 11
 type Ending = through | on(Depth) | between(Depth, Depth)
 
-// One line of the board's file.
+// One line of copper in the board's file.
 data Item { net: Name, x: Place, y: Place, form: Form, ending: Ending }
+
+// A net's own clearance may be much wider than the job's. Its line's place is taken modulo the
+// number of places in the file.
+type OwnGap = Int where 0 <= it <= 20
+data Own { net: Name, clearance: OwnGap, place: u8 }
 
 pub data Job {
   items: List<Item>,
   probes: List<(u8, u8)>,
   stops: List<u8>,
   clearance: Gap,
+  owns: List<Own>,
   layer_count: LayerCount,
 }
 
@@ -55,6 +61,7 @@ pub fn spread_job(seed: u64) -> Job {
     probes: [],
     stops: [],
     clearance: rng.below(7),
+    owns: [],
     layer_count: rng.below(5),
   }
 
@@ -71,6 +78,11 @@ pub fn spread_job(seed: u64) -> Job {
 
   for _ in 0..rng.below(12) { job.probes.push((u8(rng.below(256)), u8(rng.below(256)))) }
   for _ in 0..rng.below(6) { job.stops.push(u8(rng.below(256))) }
+  for _ in 0..rng.below(6) {
+    clearance = if rng.below(2) == 0 { rng.below(4) } else { rng.below(21) }
+    job.owns.push(Own { net: Name.all[rng.below(4)], clearance, place: u8(rng.below(256)) })
+  }
+
   job
 }
 
@@ -151,15 +163,32 @@ fn Item.line(self, index: Int) -> Text {
 }
 
 pub fn Job.board_text(self) -> Text {
-  var text = ""
-  if @layer_count > 0 { text += "layers {layer_names[..@layer_count].join(" ")}\n" }
+  var rows = List<Text>()
+  if @layer_count > 0 {
+    rows.push("layers {layer_names[..@layer_count].join(" ")}\n")
+  }
+
   for index, item in @items {
     named = @named_layers(item).map(layer => layer_names[layer])
     ending = if named.is_empty() { "" } else { " on {named.join(" to ")}" }
-    text += "{item.line(index)}{ending}\n"
+    rows.push("{item.line(index)}{ending}\n")
   }
 
-  text
+  for own in @own_clearances() {
+    rows.insert(Int(own.place) % (rows.size + 1), "clearance {own.net.name} {mm(own.clearance)}\n")
+  }
+
+  rows.join("")
+}
+
+// Only a net with copper has a `clearance` line, and it has at most one.
+pub fn Job.own_clearances(self) -> List<Own> {
+  @nets().filter_map(net => @owns.first_where(own => own.net == net))
+}
+
+fn Job.clearance_of(self, net: Name) -> Int {
+  own = @owns.first_where(own => own.net == net) else return @clearance
+  own.clearance
 }
 
 pub fn Job.clearance_text(self) -> Text { mm(@clearance) }
@@ -295,13 +324,19 @@ pub fn Job.neighbours_of(self, net: Name) -> List<Name> {
   Name.all.filter(other => found.has(other))
 }
 
+// The relation is symmetric, so either net's clearance can make the two neighbours.
 pub fn Job.neighbours_on(self, net: Name, layer: Int) -> List<Name> {
+  Name.all.filter(other => @reached_on(net, layer).has(other) or @reached_on(other, layer).has(net))
+}
+
+// The nets whose copper comes within this net's clearance on the layer.
+fn Job.reached_on(self, net: Name, layer: Int) -> List<Name> {
   own = @blobs_on(net, layer)
   Name.all.filter(
     other => other != net and @blobs_on(other, layer).any(b => own.any(a => {
       gap_x = max((a.x - b.x).abs() - a.half_width - b.half_width, 0)
       gap_y = max((a.y - b.y).abs() - a.half_height - b.half_height, 0)
-      reach = a.radius + b.radius + 2 * @clearance
+      reach = a.radius + b.radius + 2 * @clearance_of(net)
       gap_x * gap_x + gap_y * gap_y <= reach * reach
     }))
   )

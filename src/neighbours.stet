@@ -1,4 +1,6 @@
-// Finds the nets whose copper comes within the clearance of each other on a layer.
+// Finds the nets whose copper comes within the clearance of each other on a layer. Between two
+// nets, the larger of their clearances holds. `clearance` is for the nets that don't have their
+// own.
 import idmap { ManyToMany }
 import ./board { Board, Net, NetId, Piece }
 import ./geometry { Length, Shape, comes_within, is_within }
@@ -15,6 +17,7 @@ pub spec fn are_neighbours_on(
   b: NetId,
 ) -> Bool {
   opaque
+  larger = max(board.clearance_of(a, clearance), board.clearance_of(b, clearance))
   a != b and any first: Piece {
     any second: Piece {
       board.has_piece(first)
@@ -23,7 +26,7 @@ pub spec fn are_neighbours_on(
         and board.has_piece(second)
         and second.net == b
         and second.span.top <= layer <= second.span.bottom
-        and comes_within(first.shape, second.shape, clearance)
+        and comes_within(first.shape, second.shape, larger)
     }
   }
 }
@@ -59,29 +62,42 @@ fn neighbours_on(board: Board, clearance: Length, layer: Layer) -> Neighbours {
   }
 
   prove every a: Shape {
-    every b: Shape { is_within(a, b, clearance) == comes_within(a, b, clearance) }
+    every b: Shape {
+      every gap: Length { is_within(a, b, gap) == comes_within(a, b, gap) }
+    }
   } by {
-    geometry.is_within_is_exact(a, b, clearance)
+    geometry.is_within_is_exact(a, b, gap)
   }
 
-  var pieces = board.copper()
-  pieces.retain(piece => piece.span.has(layer))
-  pieces.sort_by_int(piece => piece.shape.bounds().left)
-  sweep(pieces, clearance)
+  var zones = board.copper().filter(piece => piece.span.has(layer)).map(piece => Zone {
+    net: piece.net,
+    shape: piece.shape,
+    clearance: board.clearance_of(piece.net, clearance),
+  })
+
+  zones.sort_by_int(zone => zone.left())
+  sweep(zones)
 }
 
-spec fn is_close_pair(first: Piece, second: Piece, clearance: Length) -> Bool {
-  first.net != second.net and is_within(first.shape, second.shape, clearance)
+// A piece of copper, and its net's clearance around it.
+data Zone { net: NetId, shape: Shape, clearance: Length }
+
+fn Zone.left(self) -> Int { @shape.bounds().left - @clearance }
+fn Zone.right(self) -> Int { @shape.bounds().right + @clearance }
+
+spec fn is_close_pair(first: Zone, second: Zone) -> Bool {
+  first.net != second.net
+    and is_within(first.shape, second.shape, max(first.clearance, second.clearance))
 }
 
-// Every link comes from a close pair of pieces, and goes both ways.
-spec fn is_justified(links: Neighbours, pieces: [Piece], clearance: Length) -> Bool {
+// Every link comes from a close pair of zones, and goes both ways.
+spec fn is_justified(links: Neighbours, zones: [Zone]) -> Bool {
   every a: NetId {
     every b: NetId {
       if links.has(a, b) {
-        links.has(b, a) and any first in pieces {
-          any second in pieces {
-            first.net == a and second.net == b and is_close_pair(first, second, clearance)
+        links.has(b, a) and any first in zones {
+          any second in zones {
+            first.net == a and second.net == b and is_close_pair(first, second)
           }
         }
       }
@@ -89,37 +105,36 @@ spec fn is_justified(links: Neighbours, pieces: [Piece], clearance: Length) -> B
   }
 }
 
-// Goes from left to right, so that a piece is only compared with those that begin within the
-// clearance of its right edge.
-fn sweep(pieces: [Piece], clearance: Length) -> Neighbours {
-  proved require every j in 0..pieces.size {
-    every i in 0..j {
-      pieces[i].shape.bounds().left <= pieces[j].shape.bounds().left
-    }
+// Goes from left to right, so that a zone is only compared with those that begin before it ends.
+// So a wide clearance only lengthens the search for its own net.
+fn sweep(zones: [Zone]) -> Neighbours {
+  proved require every j in 0..zones.size {
+    every i in 0..j { zones[i].left() <= zones[j].left() }
   }
 
-  claim is_justified(result, pieces, clearance)
-  claim every first in pieces {
-    every second in pieces {
-      if is_close_pair(first, second, clearance) { result.has(first.net, second.net) }
+  claim is_justified(result, zones)
+  claim every first in zones {
+    every second in zones {
+      if is_close_pair(first, second) { result.has(first.net, second.net) }
     }
   }
 
   var links: Neighbours = ManyToMany.new()
-  for index, piece in pieces {
-    invariant is_justified(links, pieces, clearance)
+
+  // The zones of a close pair overlap by the smaller of their clearances, so by at least this.
+  overlap = zones.map(zone => zone.clearance).min() else return links
+  for index, zone in zones {
+    invariant is_justified(links, zones)
     invariant every i in 0..index {
-      every j in i + 1..pieces.size {
-        if is_close_pair(pieces[i], pieces[j], clearance) {
-          links.has(pieces[i].net, pieces[j].net)
-        }
+      every j in i + 1..zones.size {
+        if is_close_pair(zones[i], zones[j]) { links.has(zones[i].net, zones[j].net) }
       }
     }
 
     spec earlier = links
-    right = piece.shape.bounds().right
-    for later in index + 1..pieces.size {
-      invariant is_justified(links, pieces, clearance)
+    (bounds, limit) = (zone.shape.bounds(), zone.right() - overlap)
+    for later in index + 1..zones.size {
+      invariant is_justified(links, zones)
       invariant every a: NetId {
         every b: NetId {
           if earlier.has(a, b) { links.has(a, b) }
@@ -127,18 +142,23 @@ fn sweep(pieces: [Piece], clearance: Length) -> Neighbours {
       }
 
       invariant every j in index + 1..later {
-        if is_close_pair(piece, pieces[j], clearance) { links.has(piece.net, pieces[j].net) }
+        if is_close_pair(zone, zones[j]) { links.has(zone.net, zones[j].net) }
       }
 
-      other = pieces[later]
-      if other.shape.bounds().left > right + clearance { break }
-      if other.net != piece.net and is_within(piece.shape, other.shape, clearance) {
-        prove is_close_pair(piece, other, clearance) and is_close_pair(other, piece, clearance) by {
-          geometry.is_within_is_symmetric(piece.shape, other.shape, clearance)
+      other = zones[later]
+      if other.left() > limit { break }
+      clearance = max(zone.clearance, other.clearance)
+      if not bounds.is_near(other.shape.bounds(), clearance) { continue }
+
+      // A wide clearance reaches the same net many times, and once is enough.
+      if other.net == zone.net or links.has(zone.net, other.net) { continue }
+      if is_within(zone.shape, other.shape, clearance) {
+        prove is_close_pair(zone, other) and is_close_pair(other, zone) by {
+          geometry.is_within_is_symmetric(zone.shape, other.shape, clearance)
         }
 
-        _ = links.add(piece.net, other.net, ())
-        _ = links.add(other.net, piece.net, ())
+        _ = links.add(zone.net, other.net, ())
+        _ = links.add(other.net, zone.net, ())
       }
     }
   }

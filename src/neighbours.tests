@@ -47,6 +47,43 @@ test "a via has neighbours on the layers that it passes through, and on no other
   expect pairs(board, "0", 2) == ["AB", "AC", "BA", "CA"]
 }
 
+test "the larger of two nets' clearances holds for both, whichever is on the left" {
+  (own, usual) = each(
+    ("clearance A 2", "0.5"),
+    ("clearance A 0", "2"),
+    ("clearance A 2\nclearance B 0", "0.5"),
+    ("clearance A 1.5\nclearance B 2", "9"),
+  )
+  side = each("", "-")
+  expect pairs("{own}\nvia A 0 0 1\nvia B {side}3 0 1", usual) == ["AB", "BA"]
+  expect pairs("{own}\nvia A 0 0 1\nvia B {side}3.000001 0 1", usual).is_empty()
+}
+
+test "a wide clearance reaches past nets that aren't each other's neighbours" {
+  board = """
+    via A 0 0 1
+    via B 2 0 1
+    trace W 1 4 0 4 9
+    via C 6 0 1
+    pad d D round 8 9 1
+    via E 10 0 1
+    clearance W 3
+    """
+  expect pairs(board, "0.5") == ["AW", "BW", "CW", "DW", "WA", "WB", "WC", "WD"]
+}
+
+test "a kilometre's clearance doesn't reach another layer" {
+  board = """
+    layers top bottom
+    clearance A 1e6
+    via A -1e6 1e6 1 on top
+    via B -1e6 1e6 1 on bottom
+    via C 1 1e6 1
+    """
+  expect pairs(board, "0", 0) == ["AC", "CA"]
+  expect pairs(board, "0", 1).is_empty()
+}
+
 fn expect_agreement(job: Job) {
   for layer in job.layers() {
     expect pairs(job.board_text(), job.clearance_text(), layer) == job.nets()
@@ -64,5 +101,7 @@ test "the neighbours agree with the model on many boards" {
     job = spread_job(u64(seed))
     expect_agreement(job)
     expect_agreement(Job { ..job, layer_count: 0 })
+    expect_agreement(Job { ..job, owns: [] })
+    expect_agreement(Job { ..job, owns: [], layer_count: 0 })
   }
 }
