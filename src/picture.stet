@@ -28,7 +28,7 @@ pub fn picture(board: Board, clearance: Length, nets: [Coverage], route: [PadId]
   svg: Html = """
     <svg xmlns="http://www.w3.org/2000/svg" width="{width}" height="{height}" viewBox="0 0 {width} {height}" font-family="sans-serif" font-size="14" fill="{css(palette.ink)}" stroke-linecap="round" stroke-linejoin="round">
     <rect width="{width}" height="{height}" fill="{css(palette.page)}"/>
-    {heading(clearance, nets)}
+    {heading(clearance, board.own_clearances.size, nets)}
     {layers_of(board.stack).map(layer => panel(board, view, layer, nets, route))}</svg>
 
     """
@@ -81,7 +81,13 @@ fn panel(board: Board, view: View, layer: Layer, nets: [Coverage], route: [PadId
     """
 }
 
-fn heading(clearance: Length, nets: [Coverage]) -> Html {
+table own_clearances_note(count: Size) -> Text {
+  0    => ""
+  1    => " (1 net has its own)"
+  else => " ({count} nets have their own)"
+}
+
+fn heading(clearance: Length, own_clearances: Size, nets: [Coverage]) -> Html {
   shorts = nets.count(net => net.is_short_covered())
   opens = nets.count(net => net.is_open_covered())
   var legend = List<Html>(), x = margin
@@ -96,7 +102,7 @@ fn heading(clearance: Length, nets: [Coverage]) -> Html {
 
   """
     <text x="{px(margin)}" y="44" font-size="24" font-weight="bold">Net coverage</text>
-    <text x="{px(margin)}" y="68" opacity="0.75">{shorts} of {nets.size} short-covered at a clearance of {lines.millimetres(clearance)} mm, and {opens} open-covered</text>
+    <text x="{px(margin)}" y="68" opacity="0.75">{shorts} of {nets.size} short-covered at a clearance of {lines.millimetres(clearance)} mm{own_clearances_note(own_clearances)}, and {opens} open-covered</text>
     {legend}{overlay.tick(Spot { x: x + 9.0, y: 95.0 }, 9.0)}<text x="{px(x + 26.0)}" y="100">Short-covered</text>
     {route_key(x + 160.0)}
     """

@@ -76,13 +76,32 @@ test "the heading and the legend count the nets as the model does" (sample: Samp
   (shorts, opens) =
     (nets.count(net => job.is_short_covered(net)), nets.count(net => job.is_open_covered(net)))
   millimetres = (F64(job.clearance) / 10.0).to_fixed(1).without_trailing_zeros()
+  own = [
+    "",
+    " (1 net has its own)",
+    " (2 nets have their own)",
+    " (3 nets have their own)",
+    " (4 nets have their own)",
+  ][job.own_clearances().size]
   expect svg.contains(
-    ">{shorts} of {nets.size} short-covered at a clearance of {millimetres} mm, and {opens} open-covered<"
+    ">{shorts} of {nets.size} short-covered at a clearance of {millimetres} mm{own}, and {opens} open-covered<"
   )
   for look in Look.all {
     label = ">{look.title} ({nets.count(net => look_of(job, net) == look)})<"
     expect svg.lines().any(line => line.contains(label) and line.contains("fill=\"{look.pad}\""))
   }
+}
+
+test "the heading counts each net's own clearance, even one that changes nothing" {
+  (own, note) = each(
+    ("", ""),
+    ("clearance A 0.2", " (1 net has its own)"),
+    ("clearance A 0\nclearance B 1", " (2 nets have their own)"),
+  )
+  expect draw("{corners}\n{own}") == draw(corners)
+    .replace("of 0.2 mm, and 2 open-covered<", "of 0.2 mm{note}, and 2 open-covered<")
+  expect draw("{corners}\n{own}")
+    .contains(">2 of 2 short-covered at a clearance of 0.2 mm{note}, and")
 }
 
 test "a net's name can't add markup" {
