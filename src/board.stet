@@ -74,8 +74,13 @@ pub type Board {
     if @tracks.get(track) is some(found) { found.span.bottom <= bottom_of(@stack) }
   }
 
+  // Only the board's nets have clearances.
+  claim every net: NetId {
+    if @own_clearances.has(net) { @nets.has(net) }
+  }
+
 pub fn Board.new(take stack: Stack) -> Board {
-  claim result.stack == stack and result.nets.by_id.size() == 0
+  claim result.stack == stack and result.nets.by_id.size() == 0 and result.own_clearances.size == 0
   claim every piece: Piece { not result.has_piece(piece) }
   claim every name: Text { result.pads.find(name) is none }
 
@@ -89,6 +94,7 @@ pub fn Board.add_pad(edit self, name: Name, net_name: Name, shape: Shape, span: 
   claim result == ((old @pads).find(name) is none)
 
   claim if not result { identical(self, old self) }
+  claim identical(@own_clearances, old @own_clearances)
 
   // The new pad has the name, the net, the shape and the layers that were given, and is the only
   // new copper.
@@ -116,6 +122,7 @@ pub fn Board.add_track(edit self, net_name: Name, track: Track) {
 
   claim @has_grown_by(old self, net_name, :stroke(track.stroke), track.span)
   claim identical(@pads, old @pads) and identical(@net_pads, old @net_pads)
+  claim identical(@own_clearances, old @own_clearances)
 
   net = @nets.find_or_add_by(net_name, _ => Net { name: net_name })
   @net_tracks.put(net, @tracks.add(track))
@@ -124,11 +131,19 @@ pub fn Board.add_track(edit self, net_name: Name, track: Track) {
 pub fn Board.set_clearance(edit self, net: NetId, clearance: Length) {
   require @nets.has(net)
 
+  claim identical(self, Board { ..old self, own_clearances: @own_clearances })
+  claim every other: NetId {
+    @own_clearances.get(other)
+      == if other == net { some(clearance) } else { (old @own_clearances).get(other) }
+  }
+
   @own_clearances[net] = clearance
 }
 
 // `usual` is the clearance of the nets that don't have their own.
 pub fn Board.clearance_of(self, net: NetId, usual: Length) -> Length {
+  claim if @own_clearances.has(net) { @own_clearances.get(net) == result } else { result == usual }
+
   @own_clearances.get(net) else usual
 }
 

@@ -99,14 +99,39 @@ spec fn has_no_other_pads(board: Board, file_lines: [Str]) -> Bool {
   }
 }
 
+spec fn gives_clearance(row: [Str], net: Str, clearance: Length) -> Bool {
+  row is ["clearance", named, millimetres]
+    and named == net
+    and read_length(millimetres) returns given
+    and given == clearance
+}
+
+spec fn has_own_clearance(board: Board, net_name: Str, clearance: Length) -> Bool {
+  board.nets.find(net_name) is some(net) and board.own_clearances.get(net) == clearance
+}
+
 // A clearance may come before its net's copper, so it's kept by the net's name until the file ends.
 data ClearanceLine { number: Int, clearance: Length }
 type ClearanceLines = Map<Text, ClearanceLine>
+
+spec fn is_kept(clearances: ClearanceLines, net: Str, clearance: Length) -> Bool {
+  clearances.get(net) is some(line) and line.clearance == clearance
+}
 
 pub fn read_board(text: Str) -> Board {
   // Each net has just the copper that the file gives it, and each pad has its line's name and net.
   claim if succeeds { matches_lines(result, lines_of(text)) }
   claim if succeeds { has_no_other_pads(result, lines_of(text)) }
+
+  // A net has its own clearance exactly when a line gives it one, and it's the one on that line.
+  claim if succeeds {
+    every net: Text {
+      every clearance: Length {
+        has_own_clearance(result, net, clearance)
+          == any line in lines_of(text) { gives_clearance(words_of(line), net, clearance) }
+      }
+    }
+  }
 
   var board = Board.new([]), clearances = Map<Text, ClearanceLine>(), done = 0
   lines.each_line(text, words => {
@@ -114,7 +139,14 @@ pub fn read_board(text: Str) -> Board {
     invariant 0 <= done <= lines_of(text).size
     invariant matches_lines(board, lines_of(text)[..done])      // It has their copper,
     invariant has_no_other_pads(board, lines_of(text)[..done])  // and no pad that they don't name.
-    invariant if is_bare(board) { are_blank(lines_of(text)[..done]) }
+    invariant if is_bare(board) { are_bare(lines_of(text)[..done]) }
+    invariant board.own_clearances.size == 0
+    invariant every net: Text {
+      every clearance: Length {
+        is_kept(clearances, net, clearance)
+          == any line in lines_of(text)[..done] { gives_clearance(words_of(line), net, clearance) }
+      }
+    }
 
     prove done < lines_of(text).size and words == words_of(lines_of(text)[done])
     spec before = board
@@ -130,8 +162,10 @@ pub fn read_board(text: Str) -> Board {
 // Only a bare board can be given layers, so they never change the meaning of an earlier line.
 spec fn is_bare(board: Board) -> Bool { board.stack.size == 0 and board.nets.by_id.size() == 0 }
 
-spec fn are_blank(file_lines: [Str]) -> Bool {
-  every line in file_lines { words_of(line).size == 0 }
+spec fn is_bare_row(row: [Str]) -> Bool { row is [] | ["clearance", ..] }
+
+spec fn are_bare(file_lines: [Str]) -> Bool {
+  every line in file_lines { is_bare_row(words_of(line)) }
 }
 
 // The board has what it had before, and just the copper that the row gives.
@@ -151,7 +185,7 @@ proof fn one_more_line_matches(before: Board, board: Board, file_lines: [Str], d
   require 0 <= done < file_lines.size
   require matches_lines(before, file_lines[..done])
   require has_grown_by_row(board, before, words_of(file_lines[done]))
-  require identical(board.stack, before.stack) or are_blank(file_lines[..done])
+  require identical(board.stack, before.stack) or are_bare(file_lines[..done])
   claim matches_lines(board, file_lines[..done + 1])
 
   prove every line in file_lines[..done] { was_read(board, words_of(line)) }
@@ -170,7 +204,17 @@ proof fn one_more_line_matches(before: Board, board: Board, file_lines: [Str], d
 fn add_row(edit board: Board, edit clearances: ClearanceLines, words: [Str], line_number: Int) {
   claim if succeeds { has_grown_by_row(board, old board, words) }
   claim identical(board.stack, (old board).stack) or is_bare(old board)
-  claim if succeeds and is_bare(board) { is_bare(old board) and words.size == 0 }
+  claim if succeeds and is_bare(board) { is_bare(old board) and is_bare_row(words) }
+  claim if (old board).own_clearances.size == 0 { board.own_clearances.size == 0 }
+  claim if succeeds {
+    every net: Text {
+      every clearance: Length {
+        is_kept(clearances, net, clearance)
+          == (is_kept(old clearances, net, clearance) or gives_clearance(words, net, clearance))
+      }
+    }
+  }
+
   claim every name: Text {
     if board.pads.find(name) is not none {
       (old board).pads.find(name) is not none or names_pad(words, name)
@@ -219,6 +263,22 @@ fn add_row(edit board: Board, edit clearances: ClearanceLines, words: [Str], lin
 }
 
 fn set_clearances(edit board: Board, clearances: ClearanceLines) {
+  proved require board.own_clearances.size == 0
+
+  claim identical(board.stack, (old board).stack)
+    and identical(board.nets, (old board).nets)
+    and identical(board.pads, (old board).pads)
+    and identical(board.tracks, (old board).tracks)
+    and identical(board.net_pads, (old board).net_pads)
+    and identical(board.net_tracks, (old board).net_tracks)
+  claim if succeeds {
+    every net: Text {
+      every clearance: Length {
+        has_own_clearance(board, net, clearance) == is_kept(clearances, net, clearance)
+      }
+    }
+  }
+
   for name, line in clearances {
     net = board.nets.find(name)
       else fail BadLine { number: line.number, message: "the net {name} has no copper" }
@@ -274,6 +334,7 @@ fn read_name(word: Str) -> Name {
 fn add_strokes(edit board: Board, net_name: Name, strokes: [Stroke], span: Span) {
   claim has_grown_by_strokes(board, old board, net_name, strokes, span)
   claim identical(board.pads, (old board).pads)
+  claim identical(board.own_clearances, (old board).own_clearances)
   claim if strokes.size > 0 { board.nets.by_id.size() > 0 }
 
   for index, stroke in strokes {

@@ -1,6 +1,6 @@
 // Works out how well the log covers each net, for shorts and for opens.
-import ./board { Board, NetId, PadId }
-import ./geometry { Length }
+import ./board { Board, NetId, PadId, Piece }
+import ./geometry { Length, comes_within }
 import ./islands { are_joined, are_leaders, island_leaders }
 import ./layers { Layer }
 import ./neighbours { Neighbours, are_neighbours, are_neighbours_on, find_neighbours }
@@ -126,6 +126,35 @@ pub fn assess(board: Board, clearance: Length, log: [Measurement]) -> List<Cover
     unmeasured_neighbours: unmeasured_neighbours(net, neighbours, measured),
     islands: islands_of(board, net, leaders),
   })
+}
+
+// Whatever clearance the other net has, no net is short-covered until it has been measured against
+// all copper within its own, or within the usual one if it has none.
+pub proof fn no_tick_comes_early(
+  board: Board,
+  usual: Length,
+  log: [Measurement],
+  own: Piece,
+  other: Piece,
+  layer: Layer,
+) {
+  require every entry in log { board.pads.has(entry.first) and board.pads.has(entry.second) }
+  require board.has_piece(own), board.has_piece(other), own.net != other.net
+  require own.span.top <= layer <= own.span.bottom, other.span.top <= layer <= other.span.bottom
+
+  spec distance = board.own_clearances.get(own.net) else usual
+
+  require comes_within(own.shape, other.shape, distance)
+
+  claim every coverage in assess(board, usual, log) {
+    if coverage.net == own.net and coverage.is_short_covered() {
+      was_measured(board, log, own.net, other.net)
+    }
+  }
+
+  larger = max(distance, board.clearance_of(other.net, usual))
+  geometry.wider_clearance_keeps_close(own.shape, other.shape, distance, larger)
+  prove are_neighbours_on(board, usual, layer, own.net, other.net)
 }
 
 fn islands_of(board: Board, net: NetId, leaders: Set<PadId>) -> List<PadId> {

@@ -69,14 +69,7 @@ fn neighbours_on(board: Board, clearance: Length, layer: Layer) -> Neighbours {
     geometry.is_within_is_exact(a, b, gap)
   }
 
-  var zones = board.copper().filter(piece => piece.span.has(layer)).map(piece => Zone {
-    net: piece.net,
-    shape: piece.shape,
-    clearance: board.clearance_of(piece.net, clearance),
-  })
-
-  zones.sort_by_int(zone => zone.left())
-  sweep(zones)
+  sweep(zones_on(board, clearance, layer))
 }
 
 // A piece of copper, and its net's clearance around it.
@@ -84,6 +77,37 @@ data Zone { net: NetId, shape: Shape, clearance: Length }
 
 fn Zone.left(self) -> Int { @shape.bounds().left - @clearance }
 fn Zone.right(self) -> Int { @shape.bounds().right + @clearance }
+
+// Returns a zone for each piece on the layer, from left to right.
+fn zones_on(board: Board, clearance: Length, layer: Layer) -> List<Zone> {
+  claim every zone in result {
+    zone.clearance == board.clearance_of(zone.net, clearance) and any piece: Piece {
+      board.has_piece(piece)
+        and piece.span.has(layer)
+        and piece.net == zone.net
+        and piece.shape == zone.shape
+    }
+  }
+
+  claim every piece: Piece {
+    if board.has_piece(piece) and piece.span.has(layer) {
+      any zone in result { piece.net == zone.net and piece.shape == zone.shape }
+    }
+  }
+
+  claim every j in 0..result.size {
+    every i in 0..j { result[i].left() <= result[j].left() }
+  }
+
+  var zones = board.copper().filter(piece => piece.span.has(layer)).map(piece => Zone {
+    net: piece.net,
+    shape: piece.shape,
+    clearance: board.clearance_of(piece.net, clearance),
+  })
+
+  zones.sort_by_int(zone => zone.left())
+  zones
+}
 
 spec fn is_close_pair(first: Zone, second: Zone) -> Bool {
   first.net != second.net
