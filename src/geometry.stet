@@ -109,19 +109,6 @@ pub proof fn is_within_is_exact(a: Shape, b: Shape, clearance: Length) {
 pub proof fn wider_clearance_keeps_close(a: Shape, b: Shape, narrow: Length, wide: Length) {
   require narrow <= wide, comes_within(a, b, narrow)
   claim comes_within(a, b, wide)
-
-  prove every pair: SpotPair {
-    if pair.spans(a, b, narrow) { pair.spans(a, b, wide) }
-  } by {
-    close_to_itself(pair.second, pair.scale * (wide - narrow))
-    close_through(
-      pair.first,
-      pair.second,
-      pair.second,
-      pair.scale * narrow,
-      pair.scale * (wide - narrow),
-    )
-  }
 }
 
 pub proof fn is_within_is_symmetric(a: Shape, b: Shape, clearance: Length) {
