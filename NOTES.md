@@ -36,4 +36,5 @@
 - A line, and so a comment, ends at any of Unicode's line breaks: LF, CR LF, CR, a vertical tab, a form feed, U+0085, U+2028 or U+2029. Each counts in a message's line number.
 - `--out` is refused if it names one of the inputs.
 - The time grows with the square of the number of pieces on a layer that lie above one another, or that are long parallel diagonals. 45,000 pads in one column take about 4 s for each layer that they're on, and 4,500 such diagonals about 18 s.
+- A wide clearance costs time for each of its net's pieces, and each piece that they reach. On a four-layer board of 20,000 nets, a net of 5,000 vias takes about 1 s at 8 mm, 3 s at 50 mm, and 20 s if it reaches the whole board.
 - Copper is searched and drawn once for each layer that it's on. So 45,000 pads that all go through 64 layers take about 20 s and 2.5 GB of memory, and make a picture of 1.3 GB.

@@ -12,7 +12,7 @@ The report begins like this, and example/report.txt has all of it:
       short to LED: measure R3.2 U1.7
       open: measure R3.2 D1.A
 
-Two nets are *neighbours* if, on some layer, the gap between their copper is at most the clearance, which is in millimetres. A net is *short-covered* if the log has a measurement between it and each of its neighbours, at any of their pads. It's *open-covered* if measurements between its own pads join them all.
+Two nets are *neighbours* if, on some layer, the gap between their copper is at most the clearance, which is in millimetres. The board may give a net a clearance of its own, and then the larger of the two nets' clearances holds. A net is *short-covered* if the log has a measurement between it and each of its neighbours, at any of their pads. It's *open-covered* if measurements between its own pads join them all.
 
 example/layered has a four-layer board, with its report at the same clearance. On a board with layers, a short line names each layer on which the two nets are neighbours, top first. One measurement covers them all.
 
@@ -42,6 +42,15 @@ A board is one plane, unless it lists 1 to 64 different layers, from top to bott
     trace GND 0.8 3 1.38 30 1.38 on in1
     via GND 30 1.38 0.6 on top to in1
 
+A net can have its own clearance in place of `--clearance`, which is still required. Here the mains nets are tested for shorts across 2 mm:
+
+    clearance LIVE 2
+    clearance NEUTRAL 2
+
+The line is `clearance NET MM`, and may stand anywhere in the board's file, even before `layers`. MM may be larger or smaller than `--clearance`, or 0, and applies to all of the net's copper on every layer. A gap of exactly MM counts. The net must have copper somewhere in the file, and can only have one such line. The picture's heading counts these nets, as in "at a clearance of 0.5 mm (2 nets have their own)".
+
+Being neighbours goes both ways, so the larger clearance holds for both nets. A logic net that's 1 mm from LIVE isn't short-covered until the two are measured. And a clearance below `--clearance` only saves a measurement between two nets that both have one, such as a differential pair.
+
 The **route** is the names of the pads that the probe visits, in order, with any number on a line.
 
 The **log** has one measurement on each line, as the names of its two pads. Pads on two nets test for a short, and pads on one net test for an open.
@@ -52,16 +61,18 @@ These hold for all inputs, in any run that doesn't panic or run out of memory.
 **Reading the files**
 
 Splitting a file into lines is only tested, and these start from its lines.
-- A board that's accepted gives each net just the copper that its lines describe, with their centres, sizes, bends and layers. No line is skipped unless it's blank or a comment. Which boards are refused is only tested.
+- A board that's accepted gives each net just the copper that its lines describe, with their centres, sizes, bends and layers. No line is skipped unless it's blank or a comment. Which boards are refused is only tested, except as said below.
+- A net has its own clearance exactly when a `clearance` line names it, and it's the length on that line. A board isn't accepted if such a line names a net with no copper.
 - A length is just the decimal number that Stet's library reads from its word, and one up to a kilometre is never rounded.
 - If the file has a `layers` line, the board has those layers, in that order. All copper is on the board's layers, and every pad reaches the top or the bottom one.
 - Every pad, trace and via belongs to exactly one net. Each pad has the name and the net on its line, the board has no other pads, and adding one never moves another.
 - The route's stops and the log's measurements are those in their files, in order, with none added or dropped. A route is accepted exactly when all its pads are on the board, and a log when each line names two different pads that are.
 
 **Coverage**
-- Two nets are neighbours on a layer exactly when some point of one's copper on that layer is within the clearance of some point of the other's. A pad or a via counts on every layer that it passes through. That's stated for points with rational coordinates, and with none of the code's distance formulas, which never overflow.
+- Two nets are neighbours on a layer exactly when some point of one's copper on that layer is within the larger of their clearances of some point of the other's. A net's clearance is its own, or else `--clearance`. A pad or a via counts on every layer that it passes through. That's stated for points with rational coordinates, and with none of the code's distance formulas, which never overflow.
 - If A is a neighbour of B on a layer, then B is a neighbour of A on that layer.
 - Every net is assessed, once. It's short-covered exactly when the log has a measurement between it and each of its neighbours, and its list of unmeasured neighbours is exact too. Each of those comes with just the layers on which the two are neighbours, top first.
+- No net is short-covered until it has been measured against every net whose copper comes within its clearance on a shared layer, whatever clearance that net has.
 - A net is open-covered exactly when measurements between its own pads join them all, directly or in a chain.
 
 **The report and the picture**
@@ -73,8 +84,9 @@ Splitting a file into lines is only tested, and these start from its lines.
 - The command assesses the board and the log that it read, at the clearance that it was given. The picture and the report are made from that assessment, with the same board, clearance, route and log. If it succeeds, it has passed the picture to be saved, and has printed the report. That each file is read from the right argument, and the saving itself, are only tested.
 
 ## What's only tested
-Most of these are compared with a plain model, on generated boards that have up to four layers or none, traces, vias, pads of each shape and nets without pads.
+Most of these are compared with a plain model, on generated boards that have up to four layers or none, traces, vias, pads of each shape, nets without pads and nets with their own clearance.
 - The report's text and order, and its warning about pads that are off the route.
 - The SVG: the panels' titles and places, where the copper and the route are drawn, that each tick lies wholly on its own copper, the colours, the labels and the counts in the heading.
 - Line breaks, names with hidden characters, the messages and exit codes for bad input, and that the picture is saved whole or not at all, and never over an input.
-- A grid of 22,500 nets and 45,000 pads, which takes about a second, and a four-layer one of 20,000 nets, which takes under two. NOTES.md has the layouts that are slower.
+- That a board with no `clearance` line keeps the report and the picture that it had before there were such lines. Both examples are pinned.
+- A grid of 22,500 nets and 45,000 pads, which takes about a second, and a four-layer one of 20,000 nets, which takes under two, even if a few small nets have a clearance that reaches all the others. NOTES.md has the layouts that are slower.
