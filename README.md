@@ -60,33 +60,37 @@ These hold for all inputs, in any run that doesn't panic or run out of memory.
 
 **Reading the files**
 
-Splitting a file into lines is only tested, and these start from its lines.
-- A board that's accepted gives each net just the copper that its lines describe, with their centres, sizes, bends and layers. No line is skipped unless it's blank or a comment. Which boards are refused is only tested, except as said below.
-- A net has its own clearance exactly when a `clearance` line names it, and it's the length on that line. A board isn't accepted if such a line names a net with no copper.
-- A length is just the decimal number that Stet's library reads from its word, and one up to a kilometre is never rounded.
+Three things are only tested here: splitting a file into lines, that a size or a clearance is the number that's written, and which boards are refused, except as said below.
+- A board that's accepted gives each net just the copper that its lines describe, with their centres, sizes, bends and layers. No line is skipped unless it's blank or a comment.
+- An X or a Y is the number that's written, and is never rounded.
+- A net has its own clearance exactly when a `clearance` line names it, and it's the one from that line. A board is refused if such a line names a net with no copper.
 - If the file has a `layers` line, the board has those layers, in that order. All copper is on the board's layers, and every pad reaches the top or the bottom one.
-- Every pad, trace and via belongs to exactly one net. Each pad has the name and the net on its line, the board has no other pads, and adding one never moves another.
+- Every pad, trace and via belongs to exactly one net. Each pad has the name and the net on its line, and the board has no other pads.
 - The route's stops and the log's measurements are those in their files, in order, with none added or dropped. A route is accepted exactly when all its pads are on the board, and a log when each line names two different pads that are.
 
 **Coverage**
-- Two nets are neighbours on a layer exactly when some point of one's copper on that layer is within the larger of their clearances of some point of the other's. A net's clearance is its own, or else `--clearance`. A pad or a via counts on every layer that it passes through. That's stated for points with rational coordinates, and with none of the code's distance formulas, which never overflow.
+- Two nets are neighbours on a layer exactly when the gap between their copper on that layer is at most the larger of their clearances. A net's clearance is its own, or else `--clearance`. A pad or a via counts on every layer that it passes through. Gaps are compared exactly, with no rounding or overflow.
 - If A is a neighbour of B on a layer, then B is a neighbour of A on that layer.
-- Every net is assessed, once. It's short-covered exactly when the log has a measurement between it and each of its neighbours, and its list of unmeasured neighbours is exact too. Each of those comes with just the layers on which the two are neighbours, top first.
+- Every net's coverage is worked out, once. It's short-covered exactly when the log has a measurement between it and each of its neighbours.
 - No net is short-covered until it has been measured against every net whose copper comes within its clearance on a shared layer, whatever clearance that net has.
 - A net is open-covered exactly when measurements between its own pads join them all, directly or in a chain.
 
 **The report and the picture**
-- The report lists a net exactly when it isn't covered for both shorts and opens, and has a line for each measurement that it needs. A short line is made from its neighbour and those layers. The wording of the lines, including the layers' names, and joining them into one text, are only tested.
-- Once those measurements are added to the log, every net is open-covered, and has been measured against each neighbour unless one of the two has no pad.
-- The nets that are chosen for ticks are just the short-covered ones. Each gets a tick for every pad, in each panel that shows the pad. With no pads it gets just one, in the highest panel of its first trace or via. No other tick is chosen. The kind of colour that's chosen for a net matches its coverage. Where a tick lands, and writing the ticks and colours into the SVG, are only tested.
-- A panel is drawn for each layer. It draws every pad, trace and via that an assessed net has on that layer, and none from another. Where they land, writing them into the SVG, and that it's the `via` lines which become rings, are only tested.
-- Each stop is chosen for one panel, in order: the top one if its pad reaches that layer, and otherwise the bottom one. That panel shows its pad. Drawing and joining the stops are only tested.
-- The command assesses the board and the log that it read, at the clearance that it was given. The picture and the report are made from that assessment, with the same board, clearance, route and log. If it succeeds, it has passed the picture to be saved, and has printed the report. That each file is read from the right argument, and the saving itself, are only tested.
+
+The proofs cover what's chosen for the report and the picture. Writing it out is only tested. That includes the pads, nets and layers that a printed line names, where anything lands in the SVG, and that each panel really draws the ticks, colours and stops that were chosen for it.
+- A net is listed exactly when it isn't covered for both shorts and opens. It gets a line for each measurement that it needs.
+- A net's short lines are for just its unmeasured neighbours, each with the layers on which the two are neighbours, top first.
+- The chosen measurements are enough. Once they're in the log, every net is open-covered, and has been measured against each neighbour unless one of the two has no pad.
+- Ticks are chosen for just the short-covered nets: one for every pad, on each layer that the pad is on. A net with no pads gets just one, on the highest layer of its first trace or via.
+- The colour that's chosen for a net matches its coverage.
+- Each layer has a panel, with every pad, trace and via on that layer, and none from another.
+- Each stop is chosen for one panel, in order: the top one if its pad reaches that layer, and otherwise the bottom one.
+- The picture and the report come from the same board, route, log and clearance that the command read. If it succeeds, it has handed the picture over to be saved, and has printed the report.
 
 ## What's only tested
 Most of these are compared with a plain model, on generated boards that have up to four layers or none, traces, vias, pads of each shape, nets without pads and nets with their own clearance.
 - The report's text and order, and its warning about pads that are off the route.
-- The SVG: the panels' titles and places, where the copper and the route are drawn, that each tick lies wholly on its own copper, the colours, the labels and the counts in the heading.
-- Line breaks, names with hidden characters, the messages and exit codes for bad input, and that the picture is saved whole or not at all, and never over an input.
+- The SVG: the panels' titles and places, where the copper and the route are drawn, that vias are rings, that each tick lies wholly on its own copper, the colours, the labels and the counts in the heading.
+- Line breaks, names with hidden characters, the messages and exit codes for bad input, that each file is read from the right argument, and that the picture is saved whole or not at all, and never over an input.
 - That a board with no `clearance` line keeps the report and the picture that it had before there were such lines. Both examples are pinned.
 - A grid of 22,500 nets and 45,000 pads, which takes about a second, and a four-layer one of 20,000 nets, which takes under two, even if a few small nets have a clearance that reaches all the others. NOTES.md has the layouts that are slower.
