@@ -29,3 +29,41 @@ These all follow NOTES.md, but could hurt a user.
 6. **The slow layouts are as NOTES.md says.** 4,500 long parallel diagonals took 17 s, and a net of 5,000 vias whose clearance reaches all 20,000 nets took 18 s.
 
 Also seen: a long net name on a large pad at the board's left or right edge runs off the page.
+
+## 2027-01-07, at 8e7b513
+Two small bugs, both in what the picture shows. No wrong report was found. The bug above, with U+FFFC, is still there.
+
+### What was tried
+- What Chromium really shows, and what pointing at each pad and dot gives: pads of mixed sizes, fine pitches, nets that overlap, and a route of 1,800 stops made from the report's own advice.
+- Every Unicode character in a pad's and a net's name. Every picture was well-formed XML. Each accepted net name came out unchanged in the report and the picture, except that the picture alters the non-characters U+FFFE and U+FFFF.
+- Files cut short, ending in NULs, with a byte-order mark in the middle, or with terminal escapes. The route and the log swapped, and options given twice.
+- `--out` as standard output, a named pipe, a folder, a dangling link or a redirected input, and six runs saving to one file at once.
+- A net of 100,000 pads joined in chains and a star, a route of a million stops on one line, a trace of 300,000 points, 40,000 `clearance` lines, 1,500 nets that are all neighbours, and a hatched pour among 20,000 vias. Each took 6 s or less.
+
+### Bugs
+**1. The route's dots can wholly hide small pads, and so their nets' coverage.** Here a board 100 mm wide has three header pins and one 0402 part.
+
+    printf 'pad J1 VCC round 0 0 1.7\npad J2 GND round 0 2.54 1.7\npad J3 OUT round 100 0 1.7\npad R1.1 SDA rect 50 1 0.5 0.5\npad R1.2 SCL rect 51 1 0.5 0.5\n' > tmp/board.txt
+    echo J1 J2 R1.1 R1.2 J3 > tmp/route.txt
+    tmp/main tmp/board.txt tmp/route.txt /dev/null --clearance 0.5 --out tmp/board.svg
+
+- Right answer: SDA and SCL, the two nets that still need a measurement, can be seen to be yellow, as they can with an empty route. The route is meant to be drawn over the copper, but SPEC.md colours the copper so that the engineer can see what's tested. README.md also says "point at copper to see its net".
+- What it did: each of the two pads is under a larger violet dot, at any zoom. All the copper that can be seen is green and ticked, and pointing at either pad never gives its net. The heading and the report are right.
+
+**2. Where two nets overlap, a tick can show on the one that isn't short-covered.** NOTES.md allows such copper, which a net tie has.
+
+    printf 'pad a AGND rect 0 0 1 1\npad b DGND rect 0.7 0 1 1\npad c VCC rect 2 0 1 1\n' > tmp/board.txt
+    echo a b > tmp/log.txt
+    tmp/main tmp/board.txt tmp/log.txt tmp/log.txt --clearance 0.5 --out tmp/board.svg
+
+- Right answer: AGND is seen to have a tick, and DGND isn't, since it hasn't been measured against VCC. Rule 7 in NOTES.md says "The picture marks the short-covered nets, and no others."
+- What it did: the board's only tick is wholly on DGND's yellow pad, beside the label DGND, and the green pad shows none. The tick is within AGND's outline, but on a part that DGND is drawn over. The colours and the report are right.
+
+### For the owner to decide
+These break no rule, but could hurt a user.
+1. **A log that's cut short can give a false tick.** Take `pad U1.1 A round 0 0 1`, `pad U1.12 B round 20 0 1` and `pad J1 C round 1.2 0 1`, at 0.5 mm. The log `J1 U1.12` leaves A and C uncovered. Cut to `J1 U1.1`, as it might be while the tester is still writing, it covers every net. A last line with no line break gets no warning.
+2. **One name in two Unicode spellings makes two nets.** `RÉSEAU` with U+00C9 and with E and U+0301 is the same text to a reader. With `clearance RÉSEAU 2`, a pad in the other spelling loses the 2 mm, and the board can turn green with an empty log. NOTES.md only speaks of letters that look alike.
+3. **A long route buries the copper.** On a board of 576 pads with 1,800 stops, the lines grey out the colours in the middle. For 157 pads, pointing gave the net's coverage on less than a fifth of the pad. An empty route clears the picture, but then the report warns of every measured pad.
+4. **If `--clearance` is given twice, the last one wins with no warning,** even in `-c 2 -c 0`. The picture's heading gives the one that was used, but the report doesn't.
+
+Also seen: joining two board files, of which the second has a byte-order mark, is refused with "expected layers, pad, trace, via or clearance, but found pad", where the mark can't be seen.
