@@ -1,10 +1,10 @@
 # Notes
 
 ## Open questions
-- Which clearance holds between two nets whose clearances differ? The ticket "Let a net have its own clearance" gives each net the neighbours within its own, but SPEC.md says that the neighbour relation is symmetric. For now the larger one holds for both nets, which keeps rule 2 and never gives a tick too early. So a logic net 1 mm from a net with `clearance LIVE 2` needs that measurement too, and a clearance below `--clearance` only saves a measurement between two nets that both have one.
+None.
 
 ## Rules that must always hold
-1. A net is short-covered exactly when the log holds a measurement between it and every other net whose copper comes within the clearance of either net on a shared layer, including the layers that a pad or a via passes through. A net's clearance is the one on its `clearance` line, or else `--clearance`.
+1. A net is short-covered exactly when the log holds a measurement between it and every other net whose copper comes within the clearance of either net on a shared layer, including the layers that a pad or a via passes through. A net's clearance is the one on its `clearance` line, or else `--clearance`. So where two nets' clearances differ, the larger holds for both.
 2. If A is a neighbour of B on a layer, then B is a neighbour of A on that layer. On a board with layers, a short line names exactly those layers.
 3. Every pad belongs to exactly one net.
 4. The route touches only pads that exist on the board.

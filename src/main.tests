@@ -269,6 +269,25 @@ test "a net that only another's clearance reaches needs that measurement too" wi
   )
 }
 
+test "a smaller clearance only holds between two nets that both have one" with scenarios {
+  board = """
+    clearance DP 0.1
+    clearance DN 0.1
+    pad U1.1 DN round 0 0 1
+    pad U1.2 DP round 1.3 0 1
+    pad U1.3 GND round 2.6 0 1
+    """
+  with_files(board, "", "", () => {
+    expect run_command("board route log -c 0.5 -o out.svg") == printed([
+      "2 of 3 nets still need a measurement:",
+      "DP",
+      "  short to GND: measure U1.2 U1.3",
+      "GND",
+      "  short to DP: measure U1.3 U1.2",
+    ])
+  })
+}
+
 // The report would ask to measure two pads that look alike, and that the log can't name that way.
 test "a pad whose name can't be printed is refused" with scenarios {
   with_files("pad a\u{1} A rect 0 0 1 1\npad a\u{2} B rect 1.1 0 1 1", "", "", () => {
