@@ -307,6 +307,27 @@ test "a net whose name has a hidden character is refused" with scenarios {
   })
 }
 
+test "a pasted character that can't be seen doesn't make a second net or pad" with scenarios {
+  (board, line, code) = each(
+    (
+      """
+        clearance LIVE 2
+        pad J1.1 LIVE round 0 0 1
+        pad F1.1 LIVE\u{fffc} round 10 0 1
+        pad U1.1 SDA round 12 0 1
+        """,
+      3,
+      "FFFC",
+    ),
+    ("layers top bottom\npad J1.1 GND round 0 0 1\nvia GND\u{fff9} 5 0 0.6", 3, "FFF9"),
+    ("pad J1.1 GND round 0 0 1\npad J1.1\u{2800} VCC round 5 0 1", 2, "2800"),
+  )
+  with_files(board, "", "", () => {
+    expect run_command("board route log -c 0.5 -o out.svg")
+      == refused(1, "board:{line}: a name can't have the hidden character U+{code}")
+  })
+}
+
 test "a comment that ends with a CR doesn't hide the neighbour on the next line" with scenarios {
   with_files("pad a A rect 0 0 1 1\n# added later\rpad b B rect 1.1 0 1 1\n", "", "", () => {
     expect run_command(command) == printed([
