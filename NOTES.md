@@ -14,6 +14,7 @@ None.
 8. Each piece of copper is drawn in the panel of every layer that it's on, and in no other.
 9. A net with its own clearance is never short-covered until it has been measured against every net whose copper comes within that distance on a shared layer.
 10. A board with no `clearance` line keeps the exact report and picture that it had before there were such lines.
+11. No accepted name has a hidden character.
 
 ## Other rules
 - Nets whose copper touches or overlaps on a layer are neighbours like any others, and the one whose name comes later is drawn on top. The board's design isn't checked, so nothing has to join a net's copper on two layers.
@@ -31,7 +32,7 @@ None.
 - Pads lie along the axes. There are no rotated pads, arcs or poured areas, so those have to be given as traces and pads that cover them. A pour is given as traces, since a `rect` is a pad that the report asks to probe.
 - A number is never rounded: one with more than six decimals is refused. So is one beyond a kilometre, which keeps the arithmetic exact. A size must be more than 0, but the clearance may be 0.
 - Names are case-sensitive. Nets are printed in the byte order of their names, and a missing measurement between two nets is listed under both. The suggested pads are the first of each net in the board's file, and may be off the route.
-- A name is refused if it has a character that can't be seen, such as a control character, a no-break space, a direction mark or a zero-width joiner. Letters that only look alike still make different names.
+- The hidden characters are Unicode's control characters, spaces, format characters, default-ignorable characters and non-characters, and U+2800, U+FFFC, U+16FE4 and U+1D159. So are U+10FE80 to U+10FEFF, which Stet uses for bytes that aren't UTF-8. Letters that only look alike still make different names.
 - The files must be UTF-8, even in their comments. One that isn't counts as a file that can't be read.
 - A line, and so a comment, ends at any of Unicode's line breaks: LF, CR LF, CR, a vertical tab, a form feed, U+0085, U+2028 or U+2029. Each counts in a message's line number.
 - `--out` is refused if it names one of the inputs.

@@ -7,12 +7,23 @@ import ./layers { Layer, Span, Stack, bottom_of }
 // A name can be printed as it is, and copied from the report into the log.
 pub type Name = Text where hidden_char(it) is none
 
-// The first character that a person couldn't see, or that a terminal would act on.
-pub fn hidden_char(word: Str) -> Char? {
-  word.chars.first_where(
-    c => c.is_unsafe_to_print() or c.is_space() or unicode.is_default_ignorable(c)
-  )
+pub fn hidden_char(word: Str) -> Char? { word.chars.first_where(is_hidden) }
+
+// A person couldn't see it, or a terminal would act on it.
+fn is_hidden(c: Char) -> Bool {
+  c.is_unsafe_to_print()
+    or c.is_space()
+    or unicode.is_default_ignorable(c)
+    or unicode.category(c) is :format
+    or is_noncharacter(c)
+    or is_blank_sign(c)
 }
+
+fn is_noncharacter(c: Char) -> Bool { c is '\u{fdd0}'..='\u{fdef}' or Int(c) % 0x10000 >= 0xfffe }
+
+// The blank Braille cell, the stand-in for a pasted object, a Khitan filler and a musical note with
+// no head. Unicode counts them as symbols or marks, but they show nothing.
+fn is_blank_sign(c: Char) -> Bool { c is '\u{2800}' | '\u{fffc}' | '\u{16fe4}' | '\u{1d159}' }
 
 pub data Net { name: Name }
 pub data Pad { name: Name, shape: Shape, span: Span }
