@@ -288,6 +288,25 @@ test "a smaller clearance only holds between two nets that both have one" with s
   })
 }
 
+test "small pads among large ones need their measurement" with scenarios {
+  board = """
+    pad J1 VCC round 0 0 1.7
+    pad J2 GND round 0 2.54 1.7
+    pad J3 OUT round 100 0 1.7
+    pad R1.1 SDA rect 50 1 0.5 0.5
+    pad R1.2 SCL rect 51 1 0.5 0.5
+    """
+  with_files(board, "J1 J2 R1.1 R1.2 J3", "", () => {
+    expect run_command("board route log -c 0.5 -o out.svg") == printed([
+      "2 of 5 nets still need a measurement:",
+      "SCL",
+      "  short to SDA: measure R1.2 R1.1",
+      "SDA",
+      "  short to SCL: measure R1.1 R1.2",
+    ])
+  })
+}
+
 // The report would ask to measure two pads that look alike, and that the log can't name that way.
 test "a pad whose name can't be printed is refused" with scenarios {
   with_files("pad a\u{1} A rect 0 0 1 1\npad a\u{2} B rect 1.1 0 1 1", "", "", () => {

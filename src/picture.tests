@@ -1,5 +1,6 @@
 import ./board_file { read_board }
 import ./coverage { assess }
+import ./drawing { Element, read_drawing, shown_at }
 import ./lines { read_length }
 import ./model { Blob, Job, Sample }
 import ./probing { read_log, read_route }
@@ -387,4 +388,33 @@ test "a net with no pads has one tick, in the highest panel of its first trace o
   (first, second, ticks) = each((via, trace, [0, 1, 0, 0]), (trace, via, [0, 0, 1, 0]))
   svg = draw("layers L0 L1 L2 L3\n{first}\n{second}\ntrace A 1 0 0 5 0 on L0")
   expect panels(svg).map(drawn => drawn.count(`class="tick"`)) == ticks
+}
+
+// What's painted on the first panel's laminate.
+fn painted_on(svg: Str) -> List<Element> {
+  painted = read_drawing(svg)
+  laminate =
+    painted.find_where(element => element.has("fill", "#1b252d")) else panic("there's a panel")
+  copy painted[laminate + 1..]
+}
+
+// The net's first piece of copper.
+fn copper_of(painted: [Element], net: Str) -> read Element {
+  painted.first_where(element => element.is_copper() and element.text("title").cut(':').0 == net)
+    else panic("the net is drawn")
+}
+
+test "at least half of a small pad shows its colour under the route" {
+  board = """
+    pad J1 VCC round 0 0 1.7
+    pad J2 GND round 0 2.54 1.7
+    pad J3 OUT round 100 0 1.7
+    pad R1.1 SDA rect 50 1 0.5 0.5
+    pad R1.2 SCL rect 51 1 0.5 0.5
+    """
+  painted = painted_on(draw(board, route: "J1 J2 R1.1 R1.2 J3", millimetres: "0.5"))
+  yellow = copper_of(painted, each("SDA", "SCL"))
+    .grid()
+    .count(((x, y)) => shown_at(painted, x, y) is some(top) and top.has("fill", Look.opens.pad))
+  expect yellow >= 50
 }
