@@ -418,3 +418,74 @@ test "at least half of a small pad shows its colour under the route" {
     .count(((x, y)) => shown_at(painted, x, y) is some(top) and top.has("fill", Look.opens.pad))
   expect yellow >= 50
 }
+
+// From a nanometre to nearly a metre, so that a pad may be far smaller than a pixel or its fellows.
+type Digits = Int where 1 <= it <= 99
+type Power = Int where -6 <= it <= 1
+data Extent { digits: Digits, power: Power }
+
+fn Extent.written(self) -> Text { "{@digits}e{@power}" }
+
+type Outline = rect | oval
+data Probed { outline: Outline, width: Extent, height: Extent }
+
+// A row of pads, each on its own net, and a route among them.
+data Row { first: Probed, more: List<Probed>, pitch: Extent, stops: List<u8> }
+
+fn Row.route(self) -> List<Int> { @stops.map(stop => Int(stop) % (@more.size + 1)) }
+
+fn Row.painted(self) -> List<Element> {
+  var board = ""
+  for at, pad in [@first] + @more {
+    board += "pad p{at} N{at} {pad.outline.name} {at * @pitch.digits}e{@pitch.power} 0"
+    board += " {pad.width.written()} {pad.height.written()}\n"
+  }
+
+  painted_on(draw(board, route: @route().map(pad => "p{pad}").join(" ")))
+}
+
+fn short_side(painted: [Element], pad: Int) -> F64 {
+  copper = copper_of(painted, "N{pad}")
+  min(copper.number("width"), copper.number("height"))
+}
+
+test "a dot with its rim is at most half as wide as its pad" (row: Row) {
+  painted = row.painted()
+  dots = painted.filter(element => element.has("class", "stop"))
+  expect dots.size == row.route().size
+  for at, pad in row.route() {
+    (dot, side) = (2.0 * dots[at].outer_radius(), short_side(painted, pad))
+    expect dot <= side / 2.0
+
+    // Nor is it lost, if the pad is large enough to hold one.
+    expect dot > 0.0 or side < 0.01 or row.route().any(other => short_side(painted, other) < 0.01)
+  }
+}
+
+test "a line and its arrowhead are at most half as wide as either of their pads" (row: Row) {
+  (painted, route) = (row.painted(), row.route())
+  var rooms = List<F64>()
+  for at in 1..route.size {
+    if route[at - 1] == route[at] { continue }
+    rooms.push(min(short_side(painted, route[at - 1]), short_side(painted, route[at])) / 2.0)
+  }
+
+  parts = painted.filter(element => element.tag == "path")
+  expect parts.size == 3 * rooms.size
+  for at, room in rooms {
+    [edge, line, arrowhead] = parts[3 * at..3 * at + 3] else panic("a hop has three parts")
+    expect line.number("stroke-width") <= edge.number("stroke-width") <= room
+    expect arrowhead.has("d", "M3 0L-2 2.2V-2.2Z")
+      and 4.4 * arrowhead.numbers("transform")[3] <= room
+  }
+}
+
+test "the pointer passes through all that's over the copper but dots and ticks" (sample: Sample) {
+  for drawn in panels(draw_job(sample.job())) {
+    for element in painted_on(drawn) {
+      takes_pointer =
+        element.is_copper() or element.has("class", "stop") or element.has("class", "tick")
+      expect element.has("pointer-events", "none") == not takes_pointer
+    }
+  }
+}
