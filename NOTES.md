@@ -13,8 +13,9 @@ None.
 7. The picture marks the short-covered nets, and no others. Each tick lies wholly on the copper that it marks.
 8. Each piece of copper is drawn in the panel of every layer that it's on, and in no other.
 9. A net with its own clearance is never short-covered until it has been measured against every net whose copper comes within that distance on a shared layer.
-10. A board with no `clearance` line keeps the exact report and picture that it had before there were such lines.
+10. A board with no `clearance` line keeps the exact report and picture that it had before there were such lines, except as far as rule 12 needs.
 11. No accepted name has a hidden character.
+12. A stop's dot never hides its pad. With its rim it's at most half as wide as the pad's shorter side, and so are a line and its arrowhead for both of the pads that they join. Pointing at a pad outside its dot and tick gives its net, even under a line or a label.
 
 ## Other rules
 - Nets whose copper touches or overlaps on a layer are neighbours like any others, and the one whose name comes later is drawn on top. The board's design isn't checked, so nothing has to join a net's copper on two layers.
@@ -22,6 +23,7 @@ None.
 - A net with no pads can't be probed. If it has neighbours, neither it nor they can ever be short-covered, and the report says why.
 - A measurement counts even if the route never visits one of its pads. The report warns of such pads.
 - A short-covered net with no pads has one tick, on whichever of its traces and vias comes first in the file, in the highest panel that shows that piece.
+- The route's line is a tenth as wide as its median pad's shorter side, up to 2 pixels, and only gets thinner where a pad needs that. A pad under about a hundredth of a pixel gets no visible dot or line.
 - No name is reserved, so a pad, a net or a layer may be called `on`, `to`, `via`, `layers` or `clearance`.
 - `on top to top` means that one layer for a pad or a via. It's refused for a trace, like any ending with `to`.
 - A `layers` line with one name still makes a board with layers. A layer with no copper still has a panel.

@@ -18,7 +18,9 @@ example/layered has a four-layer board, with its report at the same clearance. O
 
       short to SDA on top in1 in2 bottom: measure J1.4 J1.3
 
-In the picture, a net is green if it's covered for both, blue for shorts only, yellow for opens only and orange for neither. A short-covered net has a tick on each pad. A via is a ring with a dark centre. The route has a dot at each stop, and goes from white to violet. In a browser, point at copper to see its net, or at a dot to see its pad.
+In the picture, a net is green if it's covered for both, blue for shorts only, yellow for opens only and orange for neither. A short-covered net has a tick on each pad. A via is a ring with a dark centre. In a browser, point at copper to see its net, even under a line or a label, or at a dot to see its pad.
+
+The route has a dot at each stop, and goes from white to violet. A dot is at most half as wide as its pad's shorter side, and a line and its arrowhead are as small for both of the pads that they join. But the route is drawn over the copper, so lines that cross a pad may still cover it. So may a net's label. An empty route file gives a picture with no lines.
 
 A board with layers has a panel for each, top first. They all show the same area at the same scale, seen from above. A stop is in the top panel if its pad reaches that layer, and otherwise in the bottom one. Each panel joins its own stops, which keep their numbers and colours from the whole route.
 
@@ -91,6 +93,7 @@ The proofs cover what's chosen for the report and the picture. Writing it out is
 Most of these are compared with a plain model, on generated boards that have up to four layers or none, traces, vias, pads of each shape, nets without pads and nets with their own clearance.
 - The report's text and order, and its warning about pads that are off the route.
 - The SVG: the panels' titles and places, where the copper and the route are drawn, that vias are rings, that each tick lies wholly on its own copper, the colours, the labels and the counts in the heading.
+- That dots, lines and arrowheads are small enough for pads of any size, and that the pointer passes through lines and labels.
 - Line breaks, names with hidden characters, the messages and exit codes for bad input, that each file is read from the right argument, and that the picture is saved whole or not at all, and never over an input.
-- That a board with no `clearance` line keeps the report and the picture that it had before there were such lines. Both examples are pinned.
+- That the reports and the pictures of both examples stay as they are.
 - A grid of 22,500 nets and 45,000 pads, which takes about a second, and a four-layer one of 20,000 nets, which takes under two, even if a few small nets have a clearance that reaches all the others. NOTES.md has the layouts that are slower.

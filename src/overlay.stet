@@ -48,29 +48,35 @@ pub fn route(board: Board, view: View, layer: Layer, pads: [PadId]) -> Html {
 
   frames = pads.map(pad => pad_frame(board, view, pad))
   sides = frames.map(frame => frame.short_side()).sorted_by(side => side)
-  width = min(sides[sides.size / 2] / 10.0, 2.0)
+  usual_width = min(sides[sides.size / 2] / 10.0, 2.0)
+  widths = frames.map(frame => min(usual_width, widest_line(frame)))
 
   var hops = List<Html>(), stops = List<Html>()
   for at, index in chosen {
-    frame = frames[index]
+    (frame, width) = (frames[index], widths[index])
     colour = css(route_colour(F64(index) / F64(frames.size)))
     if at > 0 and frames[chosen[at - 1]].centre != frame.centre {
-      hops.push(hop(frames[chosen[at - 1]].centre, frame.centre, colour, width))
+      previous = chosen[at - 1]
+      hops.push(hop(frames[previous].centre, frame.centre, colour, min(widths[previous], width)))
     }
 
     stops.push("""
-      <circle class="stop" cx="{px(frame.centre.x)}" cy="{px(frame.centre.y)}" r="{px(2.0 * width)}" fill="{colour}"><title>Stop {index + 1}: {board.pads.at(pads[index]).name}</title></circle>
+      <circle class="stop" cx="{px(frame.centre.x)}" cy="{px(frame.centre.y)}" r="{px(2.0 * width)}" stroke-width="{px(width / 2.0)}" fill="{colour}"><title>Stop {index + 1}: {board.pads.at(pads[index]).name}</title></circle>
 
       """)
   }
 
   """
-    <g class="route" stroke-width="{px(width)}">
-    {hops}<g stroke="{css(palette.page)}" stroke-width="{px(width / 2.0)}">
+    <g class="route"><g pointer-events="none">
+    {hops}</g><g stroke="{css(palette.page)}">
     {stops}</g></g>
 
     """
 }
+
+// A dot with its rim is 4.5 lines wide, and an arrowhead 4.4. Neither may be more than half as wide
+// as the pad, even once `px` has rounded them all.
+fn widest_line(pad: Frame) -> F64 { max(pad.short_side() - 0.005, 0.0) / 9.0 }
 
 // A line with an arrowhead halfway along it. Its dark edge shows up on bright copper.
 fn hop(from: Spot, to: Spot, colour: Str, width: F64) -> Html {
@@ -78,7 +84,7 @@ fn hop(from: Spot, to: Spot, colour: Str, width: F64) -> Html {
   path = "M{px(from.x)} {px(from.y)}L{px(to.x)} {px(to.y)}"
   """
     <path d="{path}" stroke="{css(palette.page)}" stroke-width="{px(2.0 * width)}" opacity="0.5"/>
-    <path class="hop" d="{path}" stroke="{colour}"/>
+    <path class="hop" d="{path}" stroke="{colour}" stroke-width="{px(width)}"/>
     <path d="M3 0L-2 2.2V-2.2Z" fill="{colour}" transform="translate({px((from.x + to.x) / 2.0)} {px((from.y + to.y) / 2.0)}) rotate({px(degrees)}) scale({px(width)})"/>
 
     """
@@ -197,14 +203,15 @@ pub fn tick(centre: Spot, radius: F64) -> Html {
     """
 }
 
-// Writes the net's name just above its largest pad on the layer.
+// Writes the net's name just above its largest pad on the layer. That may be on another pad, so the
+// pointer passes through it.
 pub fn label(board: Board, view: View, layer: Layer, coverage: Coverage) -> Html {
   frames = board.pads_on(coverage.net, layer).map(pad => pad_frame(board, view, pad))
   frame = frames.min_by(frame => -frame.short_side()) else return ""
   name = board.nets.at(coverage.net).name
   size = min(0.5 * frame.short_side(), 13.0)
   """
-    <text x="{px(frame.centre.x)}" y="{px(frame.centre.y - frame.height / 2.0 - 0.25 * size)}" font-size="{px(size)}" text-anchor="middle" stroke="{css(palette.laminate)}" stroke-width="{px(size / 4.0)}" paint-order="stroke">{name}</text>
+    <text x="{px(frame.centre.x)}" y="{px(frame.centre.y - frame.height / 2.0 - 0.25 * size)}" font-size="{px(size)}" text-anchor="middle" stroke="{css(palette.laminate)}" stroke-width="{px(size / 4.0)}" paint-order="stroke" pointer-events="none">{name}</text>
 
     """
 }

@@ -7,8 +7,8 @@ example=$(dirname "$0")/../example/layered
 diff "$example/report.txt" report
 [ "$(grep -c 'class="layer"' example.svg)" = 4 ]
 
-# A board with no clearance line has just the picture that it had before there were any.
-[ "$(cksum < example.svg)" = "1064920195 15259" ]
+# The picture is pinned, so that it can't change unnoticed.
+[ "$(cksum < example.svg)" = "2653324394 15941" ]
 
 # A four-layer grid of 20,000 nets. Each has a pad on the top and one on the bottom, which a via and
 # a trace on every layer join. The pads are 0.2 mm from those above and below them. On in1 a trace

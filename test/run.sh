@@ -7,8 +7,8 @@ example=$(dirname "$0")/../example
 diff "$example/report.txt" report
 [ "$(grep -c 'class="short-covered"' example.svg)" = 4 ]
 
-# A board without layers has just the picture that it had before there were any.
-[ "$(cksum < example.svg)" = "1393339429 15974" ]
+# The picture of a board without layers is pinned, so that it can't change unnoticed.
+[ "$(cksum < example.svg)" = "46335747 16694" ]
 
 # A grid of nets, each with two pads and a trace, and 0.2 mm from the nets on its four sides. The
 # log has every measurement but the one between the first two nets.
