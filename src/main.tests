@@ -307,6 +307,23 @@ test "small pads among large ones need their measurement" with scenarios {
   })
 }
 
+test "the nets of a net tie are neighbours like any others" with scenarios {
+  board = """
+    pad a AGND rect 0 0 1 1
+    pad b DGND rect 0.7 0 1 1
+    pad c VCC rect 2 0 1 1
+    """
+  with_files(board, "a b", "a b", () => {
+    expect run_command("board route log -c 0.5 -o out.svg") == printed([
+      "2 of 3 nets still need a measurement:",
+      "DGND",
+      "  short to VCC: measure b c",
+      "VCC",
+      "  short to DGND: measure c b",
+    ])
+  })
+}
+
 // The report would ask to measure two pads that look alike, and that the log can't name that way.
 test "a pad whose name can't be printed is refused" with scenarios {
   with_files("pad a\u{1} A rect 0 0 1 1\npad a\u{2} B rect 1.1 0 1 1", "", "", () => {

@@ -489,3 +489,16 @@ test "the pointer passes through all that's over the copper but dots and ticks" 
     }
   }
 }
+
+test "in a net tie, the covered net's tick shows on green" {
+  board = """
+    pad a AGND rect 0 0 1 1
+    pad b DGND rect 0.7 0 1 1
+    pad c VCC rect 2 0 1 1
+    """
+  painted = painted_on(draw(board, log: "a b", route: "a b", millimetres: "0.5"))
+  [tick] = painted.filter(element => element.has("class", "tick")) else panic("there's one tick")
+  [x, y, _] = tick.numbers("transform") else panic("a tick has a place and a size")
+  copper = painted.filter(element => element.is_copper())
+  expect shown_at(copper, x, y)?.text("fill") == Look.both.pad
+}
