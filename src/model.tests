@@ -208,6 +208,13 @@ fn Job.log(self) -> List<(Int, Int)> {
     .filter(((first, second)) => first != second)
 }
 
+// The same job, with a log that measures just this net, against every pad.
+pub fn Job.measuring_only(self, net: Name) -> Job {
+  pads = @pads()
+  own = pads.find_where(pad => @items[pad].net == net) else return Job { ..self, probes: [] }
+  Job { ..self, probes: List.filled_by(pads.size, other => (u8(own), u8(other))) }
+}
+
 pub fn Job.log_text(self) -> Text {
   @log().map(((first, second)) => "p{first} p{second}\n").join("")
 }

@@ -61,6 +61,13 @@ spec fn has_track_on(board: Board, layer: Layer, stroke: Stroke, is_via: Bool) -
 fn panel(board: Board, view: View, layer: Layer, nets: [Coverage], route: [PadId]) -> Html {
   claim every net in nets { copper(layer: layer, coverage: net) called }
 
+  // A net that isn't short-covered is never drawn over one that is, where it could get its tick.
+  claim before copper(_, _, _, upper) {
+    every copper(_, _, _, lower) returned _ {
+      if lower.is_short_covered() { upper.is_short_covered() }
+    }
+  }
+
   // No copper from another layer is drawn.
   claim before pad_shape(_, shape) { has_pad_on(board, layer, shape) }
   claim before line(_, stroke) { has_track_on(board, layer, stroke, false) }

@@ -502,3 +502,28 @@ test "in a net tie, the covered net's tick shows on green" {
   copper = painted.filter(element => element.is_copper())
   expect shown_at(copper, x, y)?.text("fill") == Look.both.pad
 }
+
+// A tick's centre, and twelve spots that are inside its edge by as much as the SVG's rounding.
+fn spots_of(tick: Element) -> List<(F64, F64)> {
+  [x, y, radius] = tick.numbers("transform") else panic("a tick has a place and a size")
+  [(x, y)] + List.filled_by(12, hour => {
+    angle = (30.0 * F64(hour)).to_radians()
+    (x + (radius - 0.003) * angle.cos(), y + (radius - 0.003) * angle.sin())
+  })
+}
+
+// A generated log seldom covers just one of two nets that overlap, so this log is made to.
+test "all of each tick is on copper that's shown as short-covered" (sample: Sample) {
+  job = sample.job().measuring_only(each(model.Name.all))
+  covered = job.nets().filter(net => job.is_short_covered(net))
+  for drawn in panels(draw_job(job)) {
+    painted = painted_on(drawn)
+    copper = painted.filter(element => element.is_copper())
+    for tick in painted.filter(element => element.has("class", "tick")) {
+      for (x, y) in spots_of(tick) {
+        top = shown_at(copper, x, y) else panic("a tick is on copper")
+        expect covered.any(net => top.text("title").starts_with("{net.name}:"))
+      }
+    }
+  }
+}
