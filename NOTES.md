@@ -10,15 +10,15 @@ None.
 4. The route touches only pads that exist on the board.
 5. A net is open-covered only when measurements join all of its pads.
 6. Every net that still needs a measurement is printed, and making the printed measurements is enough, except for a short to or from a net with no pads.
-7. The picture marks the short-covered nets, and no others. Each tick lies wholly on the copper that it marks.
+7. The picture marks the short-covered nets, and no others. Each tick lies wholly on the copper that it marks, and no part of it is on copper that's shown as a net that isn't short-covered.
 8. Each piece of copper is drawn in the panel of every layer that it's on, and in no other.
 9. A net with its own clearance is never short-covered until it has been measured against every net whose copper comes within that distance on a shared layer.
-10. A board with no `clearance` line keeps the exact report and picture that it had before there were such lines, except as far as rule 12 needs.
+10. A board with no `clearance` line keeps the exact report and picture that it had before there were such lines, except as far as rules 7 and 12 need.
 11. No accepted name has a hidden character.
 12. A stop's dot never hides its pad. With its rim it's at most half as wide as the pad's shorter side, and so are a line and its arrowhead for both of the pads that they join. Pointing at a pad outside its dot and tick gives its net, even under a line or a label.
 
 ## Other rules
-- Nets whose copper touches or overlaps on a layer are neighbours like any others, and the one whose name comes later is drawn on top. The board's design isn't checked, so nothing has to join a net's copper on two layers.
+- Nets whose copper touches or overlaps on a layer are neighbours like any others. The board's design isn't checked, so nothing has to join a net's copper on two layers.
 - A net with no neighbours is short-covered, and one with fewer than two pads is open-covered, even if the log is empty.
 - A net with no pads can't be probed. If it has neighbours, neither it nor they can ever be short-covered, and the report says why.
 - A measurement counts even if the route never visits one of its pads. The report warns of such pads.

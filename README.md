@@ -20,6 +20,8 @@ example/layered has a four-layer board, with its report at the same clearance. O
 
 In the picture, a net is green if it's covered for both, blue for shorts only, yellow for opens only and orange for neither. A short-covered net has a tick on each pad. A via is a ring with a dark centre. In a browser, point at copper to see its net, even under a line or a label, or at a dot to see its pad.
 
+Where nets overlap, as in a net tie, a short-covered net is drawn on top of one that isn't, so a tick only shows on green or blue. Otherwise the net whose name comes later is on top. The copper beneath is hidden, even if that's all of a net that still needs a measurement. The report lists it all the same.
+
 The route has a dot at each stop, and goes from white to violet. A dot is at most half as wide as its pad's shorter side, and a line and its arrowhead are as small for both of the pads that they join. But the route is drawn over the copper, so lines that cross a pad may still cover it. So may a net's label. An empty route file gives a picture with no lines.
 
 A board with layers has a panel for each, top first. They all show the same area at the same scale, seen from above. A stop is in the top panel if its pad reaches that layer, and otherwise in the bottom one. Each panel joins its own stops, which keep their numbers and colours from the whole route.
@@ -84,6 +86,7 @@ The proofs cover what's chosen for the report and the picture. Writing it out is
 - A net's short lines are for just its unmeasured neighbours, each with the layers on which the two are neighbours, top first.
 - The chosen measurements are enough. Once they're in the log, every net is open-covered, and has been measured against each neighbour unless one of the two has no pad.
 - Ticks are chosen for just the short-covered nets: one for every pad, on each layer that the pad is on. A net with no pads gets just one, on the highest layer of its first trace or via.
+- In each panel, all of the nets that aren't short-covered are drawn before any that is. That the SVG keeps them in that order is only tested.
 - The colour that's chosen for a net matches its coverage.
 - Each layer has a panel, with every pad, trace and via on that layer, and none from another.
 - Each stop is chosen for one panel, in order: the top one if its pad reaches that layer, and otherwise the bottom one.
@@ -92,7 +95,7 @@ The proofs cover what's chosen for the report and the picture. Writing it out is
 ## What's only tested
 Most of these are compared with a plain model, on generated boards that have up to four layers or none, traces, vias, pads of each shape, nets without pads and nets with their own clearance.
 - The report's text and order, and its warning about pads that are off the route.
-- The SVG: the panels' titles and places, where the copper and the route are drawn, that vias are rings, that each tick lies wholly on its own copper, the colours, the labels and the counts in the heading.
+- The SVG: the panels' titles and places, where the copper and the route are drawn, that vias are rings, that each tick lies wholly on its own copper and shows on no net that isn't short-covered, the colours, the labels and the counts in the heading.
 - That dots, lines and arrowheads are small enough for pads of any size, and that the pointer passes through lines and labels.
 - Line breaks, names with hidden characters, the messages and exit codes for bad input, that each file is read from the right argument, and that the picture is saved whole or not at all, and never over an input.
 - That the reports and the pictures of both examples stay as they are.

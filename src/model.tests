@@ -291,8 +291,11 @@ pub fn Job.pads_on(self, net: Name, layer: Int) -> List<Blob> {
   @items_on(net, layer).filter(item => item.is_pad()).flat_map(item => item.blobs())
 }
 
+// The nets in the layer's panel, with the short-covered ones last, which is on top.
 pub fn Job.nets_on(self, layer: Int) -> List<Name> {
-  Name.all.filter(net => not @items_on(net, layer).is_empty())
+  Name.all
+    .filter(net => not @items_on(net, layer).is_empty())
+    .sorted_by(net => @is_short_covered(net))
 }
 
 // The copper that has one of the net's ticks in the layer's panel.

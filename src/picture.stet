@@ -73,9 +73,26 @@ fn panel(board: Board, view: View, layer: Layer, nets: [Coverage], route: [PadId
   claim before line(_, stroke) { has_track_on(board, layer, stroke, false) }
   claim before ring(_, via) { has_track_on(board, layer, via, true) }
 
+  var beneath = List<Html>(), on_top = List<Html>()
+  for at, net in nets {
+    invariant every done in nets[..at] {
+      done.is_short_covered() or copper(layer: layer, coverage: done) called
+    }
+
+    if not net.is_short_covered() { beneath.push(copper(board, view, layer, net)) }
+  }
+
+  for at, net in nets {
+    invariant every index, done in nets {
+      if index < at or not done.is_short_covered() { copper(layer: layer, coverage: done) called }
+    }
+
+    if net.is_short_covered() { on_top.push(copper(board, view, layer, net)) }
+  }
+
   contents: Html = """
     <rect x="{px(margin)}" y="{px(view.top)}" width="{px(page_width - 2.0 * margin)}" height="{px(view.height())}" rx="12" fill="{css(palette.laminate)}"/>
-    {nets.map(net => copper(board, view, layer, net))}{overlay.route(board, view, layer, route)}
+    {beneath}{on_top}{overlay.route(board, view, layer, route)}
     {nets.map(net => overlay.label(board, view, layer, net))}{overlay.marks(board, view, layer, nets)}
     """
   if board.stack.is_empty() { return contents }

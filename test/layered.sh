@@ -8,7 +8,7 @@ diff "$example/report.txt" report
 [ "$(grep -c 'class="layer"' example.svg)" = 4 ]
 
 # The picture is pinned, so that it can't change unnoticed.
-[ "$(cksum < example.svg)" = "2653324394 15941" ]
+[ "$(cksum < example.svg)" = "503649239 15941" ]
 
 # A four-layer grid of 20,000 nets. Each has a pad on the top and one on the bottom, which a via and
 # a trace on every layer join. The pads are 0.2 mm from those above and below them. On in1 a trace

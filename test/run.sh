@@ -8,7 +8,7 @@ diff "$example/report.txt" report
 [ "$(grep -c 'class="short-covered"' example.svg)" = 4 ]
 
 # The picture of a board without layers is pinned, so that it can't change unnoticed.
-[ "$(cksum < example.svg)" = "46335747 16694" ]
+[ "$(cksum < example.svg)" = "3422418575 16694" ]
 
 # A grid of nets, each with two pads and a trace, and 0.2 mm from the nets on its four sides. The
 # log has every measurement but the one between the first two nets.
