@@ -364,6 +364,39 @@ test "a pasted character that can't be seen doesn't make a second net or pad" wi
   })
 }
 
+test "a net's name in a second spelling doesn't make a second net" with scenarios {
+  board = """
+    clearance R\u{c9}SEAU 2
+    pad J1.1 R\u{c9}SEAU round 0 0 1
+    pad F1.1 RE\u{301}SEAU round 10 0 1
+    pad U1.1 SDA round 12 0 1
+    """
+  with_files(board, "", "", () => {
+    expect run_command("board route log -c 0.5 -o out.svg")
+      == refused(1, "board:3: the net RE\u{301}SEAU was spelled another way before")
+  })
+}
+
+test "a name with one spelling is printed as written, and case still counts" with scenarios {
+  board = """
+    clearance RE\u{301}SEAU 2
+    pad J1.1 RE\u{301}SEAU round 0 0 1
+    pad F1.1 RE\u{301}SEAU round 10 0 1
+    pad U1.1 SDA round 12 0 1
+    pad U1.2 sda round 30 0 1
+    """
+  with_files(board, "", "", () => {
+    expect run_command("board route log -c 0.5 -o out.svg") == printed([
+      "2 of 3 nets still need a measurement:",
+      "RE\u{301}SEAU",
+      "  short to SDA: measure J1.1 U1.1",
+      "  open: measure J1.1 F1.1",
+      "SDA",
+      "  short to RE\u{301}SEAU: measure U1.1 J1.1",
+    ])
+  })
+}
+
 test "a comment that ends with a CR doesn't hide the neighbour on the next line" with scenarios {
   with_files("pad a A rect 0 0 1 1\n# added later\rpad b B rect 1.1 0 1 1\n", "", "", () => {
     expect run_command(command) == printed([
