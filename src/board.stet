@@ -68,6 +68,22 @@ pub type Board {
     }
   }
 
+  // No two nets, and no two pads, have names that are the same text to Unicode.
+  claim every a: NetId {
+    every b: NetId {
+      if @nets.get(a) is some(first) and @nets.get(b) is some(second) and a != b {
+        unicode.nfc_spec(first.name) != unicode.nfc_spec(second.name)
+      }
+    }
+  }
+  claim every a: PadId {
+    every b: PadId {
+      if @pads.get(a) is some(first) and @pads.get(b) is some(second) and a != b {
+        unicode.nfc_spec(first.name) != unicode.nfc_spec(second.name)
+      }
+    }
+  }
+
   // Every net has some copper to draw and to mark.
   claim every net: NetId {
     if @nets.has(net) {

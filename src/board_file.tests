@@ -260,3 +260,73 @@ test "the first bad line is reported, but missing copper only at the end" {
   expect refusal("clearance B 1\nclearance A 1") == "1: the net B has no copper"
   expect refusal("clearance A 1\nvia A") == "2: expected via NET X Y DIAMETER"
 }
+
+// Spellings with the same number are canonically equivalent. The rest differ in case, in an accent
+// or in the order of two accents on one side, or only look alike.
+table Spelling | written: Str               | text: Int {
+  composed     | "\u{c5}"                   | 1
+  decomposed   | "A\u{30a}"                 | 1
+  angstrom     | "\u{212b}"                 | 1
+  lower_case   | "\u{e5}"                   | 2
+  latin        | "A"                        | 3
+  greek        | "\u{391}"                  | 4
+  full_width   | "\u{ff21}"                 | 5
+  letter_k     | "K"                        | 6
+  kelvin       | "\u{212a}"                 | 6
+  below_above  | "q\u{323}\u{307}"          | 7
+  above_below  | "q\u{307}\u{323}"          | 7
+  acute_grave  | "q\u{301}\u{300}"          | 8
+  grave_acute  | "q\u{300}\u{301}"          | 9
+  syllable     | "\u{d55c}"                 | 10
+  jamo         | "\u{1112}\u{1161}\u{11ab}" | 10
+}
+
+fn Spelling.respells(self, other: Spelling) -> Bool { @text == other.text and self != other }
+
+type Copper = pad | trace | via
+
+test "the first line of copper that spells a net another way is refused" (
+  rows: List<(Copper, Spelling)>,
+) {
+  var text = "", wanted = "accepted"
+  for at, (copper, net) in rows {
+    text += match copper {
+      :pad => "pad p{at} {net.written} round 0 0 1\n"
+      :trace => "trace {net.written} 1 0 0 1 1 2 0\n"
+      :via => "via {net.written} 0 0 1\n"
+    }
+
+    if wanted == "accepted" and rows[..at].any(((_, earlier)) => net.respells(earlier)) {
+      wanted = "{at + 1}: the net {net.written} was spelled another way before"
+    }
+  }
+
+  expect refusal(text) == wanted
+}
+
+test "two nets, pads or layers are refused just if they're two spellings of one name" {
+  (first, second) = (each(Spelling.all), each(Spelling.all))
+  if first == second { return }
+  (a, b) = (first.written, second.written)
+  for (text, start) in [
+    ("via {a} 0 0 1\nvia B 0 0 1\nvia {b} 0 0 1", "3: the net"),
+    ("pad {a} A round 0 0 1\npad {b} B round 0 0 1", "2: the pad"),
+    ("layers {a} middle {b}", "1: the layer"),
+  ] {
+    expect refusal(text)
+      == if second.respells(first) {
+        "{start} {b} was spelled another way before"
+      } else {
+        "accepted"
+      }
+  }
+}
+
+test "a layer, a pad and a net may each spell one name in its own way" {
+  expect refusal("layers \u{c5}\npad A\u{30a} \u{212b} round 0 0 1") == "accepted"
+}
+
+test "a clearance or an ending has to spell its net or its layer as the board does" {
+  expect refusal("clearance \u{c5} 2\nvia A\u{30a} 0 0 1") == "1: the net \u{c5} has no copper"
+  expect refusal("layers \u{c5}\nvia A 0 0 1 on A\u{30a}") == "2: the board has no layer A\u{30a}"
+}
