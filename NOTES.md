@@ -14,7 +14,7 @@ None.
 8. Each piece of copper is drawn in the panel of every layer that it's on, and in no other.
 9. A net with its own clearance is never short-covered until it has been measured against every net whose copper comes within that distance on a shared layer.
 10. A board with no `clearance` line keeps the exact report and picture that it had before there were such lines, except as far as rules 7 and 12 need.
-11. No accepted name has a hidden character.
+11. No accepted name has a hidden character. No two nets on an accepted board have canonically equivalent names, and nor do two pads or two layers.
 12. A stop's dot never hides its pad. With its rim it's at most half as wide as the pad's shorter side, and so are a line and its arrowhead for both of the pads that they join. Pointing at a pad outside its dot and tick gives its net, even under a line or a label.
 
 ## Other rules
@@ -34,7 +34,8 @@ None.
 - Pads lie along the axes. There are no rotated pads, arcs or poured areas, so those have to be given as traces and pads that cover them. A pour is given as traces, since a `rect` is a pad that the report asks to probe.
 - A number is never rounded: one with more than six decimals is refused. So is one beyond a kilometre, which keeps the arithmetic exact. A size must be more than 0, but the clearance may be 0.
 - Names are case-sensitive. Nets are printed in the byte order of their names, and a missing measurement between two nets is listed under both. The suggested pads are the first of each net in the board's file, and may be off the route.
-- The hidden characters are Unicode's control characters, spaces, format characters, default-ignorable characters and non-characters, and U+2800, U+FFFC, U+16FE4 and U+1D159. So are U+10FE80 to U+10FEFF, which Stet uses for bytes that aren't UTF-8. Letters that only look alike still make different names.
+- The hidden characters are Unicode's control characters, spaces, format characters, default-ignorable characters and non-characters, and U+2800, U+FFFC, U+16FE4 and U+1D159. So are U+10FE80 to U+10FEFF, which Stet uses for bytes that aren't UTF-8.
+- Only copper brings in a net's spelling, so a `clearance` line that spells it another way is refused as naming a net with no copper. An ending, the route and the log must also spell a layer or a pad just as the board does. A net, a pad and a layer may each spell one name in its own way.
 - The files must be UTF-8, even in their comments. One that isn't counts as a file that can't be read.
 - A line, and so a comment, ends at any of Unicode's line breaks: LF, CR LF, CR, a vertical tab, a form feed, U+0085, U+2028 or U+2029. Each counts in a message's line number.
 - `--out` is refused if it names one of the inputs.

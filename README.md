@@ -31,6 +31,8 @@ The exit code is 0 even if nets still need a measurement. It's 1 for a bad line 
 ## The files
 Words are separated by spaces or tabs, and a word that starts with `#` begins a comment. Lengths are in millimetres, with up to six decimals, and y points up.
 
+A name can't have a hidden character, such as a zero-width space. It's printed as it's written, and has to be spelled one way throughout. If two nets' names differ but are canonically equivalent in Unicode, as É is to E with a combining accent, the line of copper that brings in the second is a bad line. The same goes for two pads and for two layers. But names that differ in case, or only look alike, such as a Latin and a Greek A, are different names. So `Live` on one pad of LIVE makes a net of its own, with no warning.
+
 The **board** has a pad, a trace or a via on each line. A pad's X and Y are its centre, and no two pads have the same name. A trace has round ends and two or more points. A via is round, can't be probed and needs no open test.
 
     pad NAME NET round X Y DIAMETER
@@ -70,6 +72,7 @@ Three things are only tested here: splitting a file into lines, that a size or a
 - A net has its own clearance exactly when a `clearance` line names it, and it's the one from that line. A board is refused if such a line names a net with no copper.
 - If the file has a `layers` line, the board has those layers, in that order. All copper is on the board's layers, and every pad reaches the top or the bottom one.
 - Every pad, trace and via belongs to exactly one net. Each pad has the name and the net on its line, and the board has no other pads.
+- No two nets, no two pads and no two layers of an accepted board have canonically equivalent names. That all other names are accepted is only tested.
 - The route's stops and the log's measurements are those in their files, in order, with none added or dropped. A route is accepted exactly when all its pads are on the board, and a log when each line names two different pads that are.
 
 **Coverage**
@@ -97,6 +100,6 @@ Most of these are compared with a plain model, on generated boards that have up 
 - The report's text and order, and its warning about pads that are off the route.
 - The SVG: the panels' titles and places, where the copper and the route are drawn, that vias are rings, that each tick lies wholly on its own copper and shows on no net that isn't short-covered, the colours, the labels and the counts in the heading.
 - That dots, lines and arrowheads are small enough for pads of any size, and that the pointer passes through lines and labels.
-- Line breaks, names with hidden characters, the messages and exit codes for bad input, that each file is read from the right argument, and that the picture is saved whole or not at all, and never over an input.
+- Line breaks, which of Unicode's characters count as hidden (every one is tried), the messages and exit codes for bad input, that each file is read from the right argument, and that the picture is saved whole or not at all, and never over an input.
 - That the reports and the pictures of both examples stay as they are.
 - A grid of 22,500 nets and 45,000 pads, which takes about a second, and a four-layer one of 20,000 nets, which takes under two, even if a few small nets have a clearance that reaches all the others. NOTES.md has the layouts that are slower.

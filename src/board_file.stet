@@ -5,6 +5,7 @@
 //     trace VCC 0.25 10 5 14 5 16 7 on top
 //     via VCC 16 7 0.6 on top to in2
 //     clearance VCC 2
+import unicode
 import ./board { Board, Name, Piece, Track, hidden_char }
 import ./geometry { Length, Point, Rectangle, Segment, Shape, Stroke }
 import ./layers { Span, Stack, max_layers, read_span }
@@ -232,16 +233,16 @@ fn add_row(edit board: Board, edit clearances: ClearanceLines, words: [Str], lin
       board = Board.new(read_stack(words[1..]))
     }
     ["pad", name, net, _, _, _, _, ..] =>
-      add_pad(edit board, read_name(name), read_name(net), words[3..])
+      add_pad(edit board, read_name(name), read_net_name(board, net), words[3..])
     ["pad", ..] => fail Problem { message: "expected pad NAME NET SHAPE X Y SIZE..." }
     ["trace", net, width, _, _, _, _, ..] => add_strokes(
       edit board,
-      read_name(net),
+      read_net_name(board, net),
       read_strokes(width, shape_of(words[3..])),
       read_trace_span(board.stack, ending_of(words[3..])),
     )
     ["trace", ..] => fail Problem { message: trace_usage }
-    ["via", net, _, ..] => board.add_track(read_name(net), Track {
+    ["via", net, _, ..] => board.add_track(read_net_name(board, net), Track {
       stroke: read_via(shape_of(words[2..])),
       span: read_span(board.stack, ending_of(words[2..])),
       is_via: true,
@@ -288,25 +289,35 @@ fn set_clearances(edit board: Board, clearances: ClearanceLines) {
 
 fn read_stack(names: [Str]) -> Stack {
   claim if succeeds { are_named(result, names) }
+  claim if succeeds {
+    every j in 0..names.size {
+      every i in 0..j { unicode.nfc_spec(names[i]) != unicode.nfc_spec(names[j]) }
+    }
+  }
 
   if not (1 <= names.size <= max_layers) {
     fail Problem { message: "expected the names of 1 to {max_layers} layers" }
   }
 
+  normal_names = names.map(name => unicode.nfc(name))
   for index, name in names {
     if names[..index].has(name) { fail Problem { message: "there is already a layer {name}" } }
+    if normal_names[..index].has(normal_names[index]) { fail respelled("layer", name) }
   }
 
   names.map(name => read_name(name))
 }
 
 fn add_pad(edit board: Board, name: Name, net_name: Name, words: [Str]) {
+  proved require board.admits_net(net_name)
+
   shape = read_pad_shape(shape_of(words))
   span = read_span(board.stack, ending_of(words))
   if not span.can_be_probed(board.stack) {
     fail Problem { message: "a pad must reach the top or the bottom layer" }
   }
 
+  if board.respells_pad(name) { fail respelled("pad", name) }
   if not board.add_pad(name, net_name, shape, span) {
     fail Problem { message: "there is already a pad {name}" }
   }
@@ -331,7 +342,19 @@ fn read_name(word: Str) -> Name {
   word
 }
 
+fn read_net_name(board: Board, word: Str) -> Name {
+  name = read_name(word)
+  if board.respells_net(name) { fail respelled("net", name) }
+  name
+}
+
+fn respelled(kind: Str, name: Str) -> Problem {
+  Problem { message: "the {kind} {name} was spelled another way before" }
+}
+
 fn add_strokes(edit board: Board, net_name: Name, strokes: [Stroke], span: Span) {
+  proved require board.admits_net(net_name)
+
   claim has_grown_by_strokes(board, old board, net_name, strokes, span)
   claim identical(board.pads, (old board).pads)
   claim identical(board.own_clearances, (old board).own_clearances)
