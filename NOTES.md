@@ -16,6 +16,7 @@ None.
 10. A board with no `clearance` line keeps the exact report and picture that it had before there were such lines, except as far as rules 7 and 12 need.
 11. No accepted name has a hidden character. No two nets on an accepted board have canonically equivalent names, and nor do two pads or two layers.
 12. A stop's dot never hides its pad. With its rim it's at most half as wide as the pad's shorter side, and so are a line and its arrowhead for both of the pads that they join. Pointing at a pad outside its dot and tick gives its net, even under a line or a label.
+13. Exit 0 means that saving the picture didn't cost the report.
 
 ## Other rules
 - Nets whose copper touches or overlaps on a layer are neighbours like any others. The board's design isn't checked, so nothing has to join a net's copper on two layers.
@@ -38,7 +39,7 @@ None.
 - Only copper brings in a net's spelling, so a `clearance` line that spells it another way is refused as naming a net with no copper. An ending, the route and the log must also spell a layer or a pad just as the board does. A net, a pad and a layer may each spell one name in its own way.
 - The files must be UTF-8, even in their comments. One that isn't counts as a file that can't be read.
 - A line, and so a comment, ends at any of Unicode's line breaks: LF, CR LF, CR, a vertical tab, a form feed, U+0085, U+2028 or U+2029. Each counts in a message's line number.
-- `--out` is refused if it names one of the inputs.
+- `--out` is refused if it names one of the inputs. A hard link to the file that standard output is sent to is refused like that file. A symbolic link to it acts like `/dev/stdout`, so the file gets the picture and then the report.
 - The time grows with the square of the number of pieces on a layer that lie above one another, or that are long parallel diagonals. 45,000 pads in one column take about 4 s for each layer that they're on, and 4,500 such diagonals about 18 s.
 - A wide clearance costs time for each of its net's pieces, and each piece that they reach. On a four-layer board of 20,000 nets, a net of 5,000 vias takes about 1 s at 8 mm, 3 s at 50 mm, and 20 s if it reaches the whole board.
 - Copper is searched and drawn once for each layer that it's on. So 45,000 pads that all go through 64 layers take about 20 s and 2.5 GB of memory, and make a picture of 1.3 GB.

@@ -28,6 +28,8 @@ A board with layers has a panel for each, top first. They all show the same area
 
 The exit code is 0 even if nets still need a measurement. It's 1 for a bad line in a file, 2 for a bad argument or a file that can't be read, and 3 if the output couldn't be written. If the report is piped to a command that stops reading, such as `head`, it can be 141.
 
+`--out x.svg > x.svg` is refused with 2 before anything is saved, since the picture would replace the report's file. So is `>>`. The command can't see where a pipe leads, so `| tee x.svg` isn't caught. `--out /dev/stdout` gives the picture and then the report.
+
 ## The files
 Words are separated by spaces or tabs, and a word that starts with `#` begins a comment. Lengths are in millimetres, with up to six decimals, and y points up.
 
@@ -100,6 +102,6 @@ Most of these are compared with a plain model, on generated boards that have up 
 - The report's text and order, and its warning about pads that are off the route.
 - The SVG: the panels' titles and places, where the copper and the route are drawn, that vias are rings, that each tick lies wholly on its own copper and shows on no net that isn't short-covered, the colours, the labels and the counts in the heading.
 - That dots, lines and arrowheads are small enough for pads of any size, and that the pointer passes through lines and labels.
-- Line breaks, which of Unicode's characters count as hidden (every one is tried), the messages and exit codes for bad input, that each file is read from the right argument, and that the picture is saved whole or not at all, and never over an input.
+- Line breaks, which of Unicode's characters count as hidden (every one is tried), the messages and exit codes for bad input, that each file is read from the right argument, and that the picture is saved whole or not at all, and never over an input or the file that the report is sent to.
 - That the reports and the pictures of both examples stay as they are.
 - A grid of 22,500 nets and 45,000 pads, which takes about a second, and a four-layer one of 20,000 nets, which takes under two, even if a few small nets have a clearance that reaches all the others. NOTES.md has the layouts that are slower.

@@ -45,6 +45,12 @@ fn load<T: Owned>(file: cli.File, parse: fn(Str) -> T fails BadLine) -> T {
   }
 }
 
+// Saving puts a new file in the old one's place, while standard output still goes to the old one.
+// A device or a pipe isn't replaced, and nor is a link to standard output, such as /dev/stdout.
+fn would_replace_report(out: Path) -> Bool {
+  io.stat_no_follow(out)?.kind == :file and io.is_same_file(out, "/dev/stdout")
+}
+
 fn save_picture(options: Options, svg: Str) {
   out = options.out.path()
   {
@@ -52,6 +58,13 @@ fn save_picture(options: Options, svg: Str) {
       input => io.is_same_file(input.path(), out)
     ) {
       fail Failure { trouble: :bad_argument, message: "--out is one of the input files" }
+    }
+
+    if would_replace_report(out) {
+      fail Failure {
+        trouble: :bad_argument,
+        message: "--out is the file that the report is sent to",
+      }
     }
 
     io.save_or_print(out, add => add(svg))
