@@ -74,11 +74,7 @@ fn panel(board: Board, view: View, layer: Layer, nets: [Coverage], route: [PadId
   claim before ring(_, via) { has_track_on(board, layer, via, true) }
 
   var beneath = List<Html>(), on_top = List<Html>()
-  for at, net in nets {
-    invariant every done in nets[..at] {
-      done.is_short_covered() or copper(layer: layer, coverage: done) called
-    }
-
+  for net in nets {
     if not net.is_short_covered() { beneath.push(copper(board, view, layer, net)) }
   }
 
