@@ -71,7 +71,8 @@ pub type Board {
     }
   }
 
-  // No two nets, and no two pads, have names that are the same text to Unicode.
+  // No two layers, no two nets and no two pads have names that are the same text to Unicode.
+  claim are_different_texts(@stack)
   claim every a: NetId {
     every b: NetId {
       if @nets.get(a) is some(first) and @nets.get(b) is some(second) and a != b {
@@ -117,6 +118,12 @@ pub type Board {
     if @own_clearances.has(net) { @nets.has(net) }
   }
 
+pub spec fn are_different_texts(names: [Name]) -> Bool {
+  every j in 0..names.size {
+    every i in 0..j { unicode.nfc_spec(names[i]) != unicode.nfc_spec(names[j]) }
+  }
+}
+
 spec fn has_normal_form(normal_names: Set<Text>, name: Str) -> Bool {
   any normal: Text {
     normal_names.has(normal) and normal == unicode.nfc_spec(name)
@@ -124,6 +131,8 @@ spec fn has_normal_form(normal_names: Set<Text>, name: Str) -> Bool {
 }
 
 pub fn Board.new(take stack: Stack) -> Board {
+  proved require are_different_texts(stack)
+
   claim result.stack == stack and result.nets.by_id.size() == 0 and result.own_clearances.size == 0
   claim every piece: Piece { not result.has_piece(piece) }
   claim every name: Text { result.pads.find(name) is none }

@@ -6,7 +6,7 @@
 //     via VCC 16 7 0.6 on top to in2
 //     clearance VCC 2
 import unicode
-import ./board { Board, Name, Piece, Track, hidden_char }
+import ./board { Board, Name, Piece, Track, are_different_texts, hidden_char }
 import ./geometry { Length, Point, Rectangle, Segment, Shape, Stroke }
 import ./layers { Span, Stack, max_layers, read_span }
 import ./lines { BadLine, Problem, read_length, read_offset, lines_of, words_of }
@@ -288,12 +288,7 @@ fn set_clearances(edit board: Board, clearances: ClearanceLines) {
 }
 
 fn read_stack(names: [Str]) -> Stack {
-  claim if succeeds { are_named(result, names) }
-  claim if succeeds {
-    every j in 0..names.size {
-      every i in 0..j { unicode.nfc_spec(names[i]) != unicode.nfc_spec(names[j]) }
-    }
-  }
+  claim if succeeds { are_named(result, names) and are_different_texts(result) }
 
   if not (1 <= names.size <= max_layers) {
     fail Problem { message: "expected the names of 1 to {max_layers} layers" }
