@@ -22,7 +22,7 @@ In the picture, a net is green if it's covered for both, blue for shorts only, y
 
 Where nets overlap, as in a net tie, a short-covered net is drawn on top of one that isn't, so a tick only shows on green or blue. Otherwise the net whose name comes later is on top. The copper beneath is hidden, even if that's all of a net that still needs a measurement. The report lists it all the same.
 
-The route has a dot at each stop, and goes from white to violet. A dot is at most half as wide as its pad's shorter side, and a line and its arrowhead are as small for both of the pads that they join. But the route is drawn over the copper, so lines that cross a pad may still cover it. So may a net's label. An empty route file gives a picture with no lines.
+The route has a dot at each stop, and goes from white to violet. A dot is at most half as wide as its pad's shorter side, and a line and its arrowhead are as small for both of the pads that they join. But the route is drawn over the copper, so lines that cross a pad may still cover it. So may a net's label, or the dot of a larger pad that overlaps it. An empty route file gives a picture with no lines.
 
 A board with layers has a panel for each, top first. They all show the same area at the same scale, seen from above. A stop is in the top panel if its pad reaches that layer, and otherwise in the bottom one. Each panel joins its own stops, which keep their numbers and colours from the whole route.
 
