@@ -1,22 +1,17 @@
 # Notes
 
-## Open questions
-None.
-
 ## Rules that must always hold
-1. A net is short-covered exactly when the log holds a measurement between it and every other net whose copper comes within the clearance of either net on a shared layer, including the layers that a pad or a via passes through. A net's clearance is the one on its `clearance` line, or else `--clearance`. So where two nets' clearances differ, the larger holds for both.
-2. If A is a neighbour of B on a layer, then B is a neighbour of A on that layer. On a board with layers, a short line names exactly those layers.
+1. A net is short-covered exactly when the log holds a measurement between it and every other net whose copper comes within the clearance of either net on a shared layer, including the layers that a pad or a via passes through. A net's clearance is the one on its `clearance` line, or else `--clearance`. So where two nets' clearances differ, the larger holds for both, and neither net's is ever cut short by the other's.
+2. If A is a neighbour of B on a layer, then B is a neighbour of A on that layer.
 3. Every pad belongs to exactly one net.
 4. The route touches only pads that exist on the board.
 5. A net is open-covered only when measurements join all of its pads.
-6. Every net that still needs a measurement is printed, and making the printed measurements is enough, except for a short to or from a net with no pads.
+6. Every net that still needs a measurement is printed, and making the printed measurements is enough, except for a short to or from a net with no pads. On a board with layers, a short line names exactly the layers on which the two nets are neighbours.
 7. The picture marks the short-covered nets, and no others. Each tick lies wholly on the copper that it marks, and no part of it is on copper that's shown as a net that isn't short-covered.
 8. Each piece of copper is drawn in the panel of every layer that it's on, and in no other.
-9. A net with its own clearance is never short-covered until it has been measured against every net whose copper comes within that distance on a shared layer.
-10. A board with no `clearance` line keeps the exact report and picture that it had before there were such lines, except as far as rules 7 and 12 need.
-11. No accepted name has a hidden character. No two nets on an accepted board have canonically equivalent names, and nor do two pads or two layers.
-12. A stop's dot never hides its pad. With its rim it's at most half as wide as the pad's shorter side, and so are a line and its arrowhead for both of the pads that they join. Pointing at a pad outside its dot and tick gives its net, even under a line or a label.
-13. Exit 0 means that saving the picture didn't cost the report.
+9. No accepted name has a hidden character. No two nets on an accepted board have canonically equivalent names, and nor do two pads or two layers.
+10. A stop's dot never hides its pad. With its rim it's at most half as wide as the pad's shorter side, and so are a line and its arrowhead for both of the pads that they join. Pointing at a pad outside its dot and tick gives its net, even under a line or a label.
+11. Exit 0 means that saving the picture didn't cost the report.
 
 ## Other rules
 - Nets whose copper touches or overlaps on a layer are neighbours like any others. The board's design isn't checked, so nothing has to join a net's copper on two layers.
