@@ -1,6 +1,4 @@
-import ./board_file { read_board }
-import ./lines { read_length }
-import ./probing { read_log }
+import ./fixtures { assess_files }
 
 // B lies between A and C, and D is far from them all.
 const row = """
@@ -13,11 +11,8 @@ const row = """
   """
 
 fn nets_where(board_text: Str, log: Str, is_wanted: fn(Coverage) -> Bool) -> Text {
-  board = read_board(board_text)
-  assess(board, read_length("0.2"), read_log(log, board))
-    .filter(is_wanted)
-    .map(coverage => board.nets.at(coverage.net).name)
-    .join("")
+  run = assess_files(board_text, log: log)
+  run.nets.filter(is_wanted).map(coverage => run.board.nets.at(coverage.net).name).join("")
 }
 
 fn short_covered(log: Str) -> Text { nets_where(row, log, net => net.is_short_covered()) }

@@ -1,5 +1,6 @@
 // These tests run the real main on a simulated machine.
 import server/scenarios { CommandResult, check_all_or_nothing, read_file, run_command, write_file }
+import ./fixtures { net_tie, small_pads, small_pads_route }
 
 const command = "board route log --clearance 0.2 --out out.svg"
 
@@ -289,14 +290,7 @@ test "a smaller clearance only holds between two nets that both have one" with s
 }
 
 test "small pads among large ones need their measurement" with scenarios {
-  board = """
-    pad J1 VCC round 0 0 1.7
-    pad J2 GND round 0 2.54 1.7
-    pad J3 OUT round 100 0 1.7
-    pad R1.1 SDA rect 50 1 0.5 0.5
-    pad R1.2 SCL rect 51 1 0.5 0.5
-    """
-  with_files(board, "J1 J2 R1.1 R1.2 J3", "", () => {
+  with_files(small_pads, small_pads_route, "", () => {
     expect run_command("board route log -c 0.5 -o out.svg") == printed([
       "2 of 5 nets still need a measurement:",
       "SCL",
@@ -308,12 +302,7 @@ test "small pads among large ones need their measurement" with scenarios {
 }
 
 test "the nets of a net tie are neighbours like any others" with scenarios {
-  board = """
-    pad a AGND rect 0 0 1 1
-    pad b DGND rect 0.7 0 1 1
-    pad c VCC rect 2 0 1 1
-    """
-  with_files(board, "a b", "a b", () => {
+  with_files(net_tie, "a b", "a b", () => {
     expect run_command("board route log -c 0.5 -o out.svg") == printed([
       "2 of 3 nets still need a measurement:",
       "DGND",

@@ -1,24 +1,16 @@
-import ./board_file { read_board }
-import ./coverage { assess }
 import ./drawing { Element, read_drawing, shown_at }
-import ./lines { read_length }
+import ./fixtures { Assessed, assess_files, assess_job, net_tie, small_pads, small_pads_route }
 import ./model { Blob, Job, Sample }
-import ./probing { read_log, read_route }
 
-fn draw(board_text: Str, log: Str = "", route: Str = "", millimetres: Str = "0.2") -> Text {
-  board = read_board(board_text)
-  clearance = read_length(millimetres)
-  picture(
-    board,
-    clearance,
-    assess(board, clearance, read_log(log, board)),
-    read_route(route, board),
-  )
+fn svg_of(run: Assessed) -> Text {
+  picture(run.board, run.default_clearance, run.nets, run.route)
 }
 
-fn draw_job(job: Job) -> Text {
-  draw(job.board_text(), job.log_text(), job.route_text(), job.clearance_text())
+fn draw(board: Str, route: Str = "", log: Str = "", clearance: Str = "0.2") -> Text {
+  svg_of(assess_files(board, route, log, clearance))
 }
+
+fn draw_job(job: Job) -> Text { svg_of(assess_job(job)) }
 
 // Each layer's part of the SVG, top first. A board that's one plane has a single part.
 fn panels(svg: Str) -> List<Text> {
@@ -313,7 +305,7 @@ test "a trace's tick doesn't reach the next trace" {
         trace B 0.05 0 0.06 10.55 0.06
         trace C 0.05 0 0.11 10.55 0.11
         """,
-      millimetres: "0",
+      clearance: "0",
     )
   )
   expect tick[2] <= 2.5
@@ -405,14 +397,7 @@ fn copper_of(painted: [Element], net: Str) -> read Element {
 }
 
 test "at least half of a small pad shows its colour under the route" {
-  board = """
-    pad J1 VCC round 0 0 1.7
-    pad J2 GND round 0 2.54 1.7
-    pad J3 OUT round 100 0 1.7
-    pad R1.1 SDA rect 50 1 0.5 0.5
-    pad R1.2 SCL rect 51 1 0.5 0.5
-    """
-  painted = painted_on(draw(board, route: "J1 J2 R1.1 R1.2 J3", millimetres: "0.5"))
+  painted = painted_on(draw(small_pads, route: small_pads_route, clearance: "0.5"))
   yellow = copper_of(painted, each("SDA", "SCL"))
     .grid()
     .count(((x, y)) => shown_at(painted, x, y) is some(top) and top.has("fill", Look.opens.pad))
@@ -491,12 +476,7 @@ test "the pointer passes through all that's over the copper but dots and ticks" 
 }
 
 test "in a net tie, the covered net's tick shows on green" {
-  board = """
-    pad a AGND rect 0 0 1 1
-    pad b DGND rect 0.7 0 1 1
-    pad c VCC rect 2 0 1 1
-    """
-  painted = painted_on(draw(board, log: "a b", route: "a b", millimetres: "0.5"))
+  painted = painted_on(draw(net_tie, route: "a b", log: "a b", clearance: "0.5"))
   [tick] = painted.filter(element => element.has("class", "tick")) else panic("there's one tick")
   [x, y, _] = tick.numbers("transform") else panic("a tick has a place and a size")
   copper = painted.filter(element => element.is_copper())

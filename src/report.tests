@@ -1,15 +1,12 @@
-import ./board_file { read_board }
-import ./coverage { assess }
-import ./lines { read_length }
+import ./fixtures { assess_files, assess_job }
 import ./model { Job, Name, Sample }
-import ./probing { read_log, read_route }
 
 // Returns the lines below the summary, for a route that visits every pad.
 fn details(job: Job, log_text: Str) -> List<Text> {
-  board = read_board(job.board_text())
-  log = read_log(log_text, board)
-  nets = assess(board, read_length(job.clearance_text()), log)
-  report(board, nets, board.pads.by_id.ids(), log).lines()[1..].map(line => "{line}")
+  run = assess_files(job.board_text(), log: log_text, clearance: job.clearance_text())
+  report(run.board, run.nets, run.board.pads.by_id.ids(), run.log)
+    .lines()[1..]
+    .map(line => "{line}")
 }
 
 // The lines that the report has for a net whose only unmeasured neighbours are these.
@@ -53,10 +50,8 @@ test "making the printed measurements leaves only shorts that can't be probed" (
 
 test "the warning names just the measured pads that the route never visits" (sample: Sample) {
   job = sample.job()
-  board = read_board(job.board_text())
-  log = read_log(job.log_text(), board)
-  nets = assess(board, read_length(job.clearance_text()), log)
-  text = report(board, nets, read_route(job.route_text(), board), log)
+  run = assess_job(job)
+  text = report(run.board, run.nets, run.route, run.log)
   named = text.cut_text("never visits: ").1 else ""
   expect named.words().map(name => "{name}").sorted()
     == job.pads_off_route().map(pad => "p{pad}").sorted()
