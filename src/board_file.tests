@@ -110,6 +110,41 @@ test "a bad line is refused with its reason" {
   expect refusal("trace A 1 0 0 1 1 2") == "1: the trace's last point has no Y"
 }
 
+test "a line with two faults is refused for the one that's checked first" {
+  start = "layers top in1 bottom\npad \u{c5} \u{c5} round 0 0 1\nclearance \u{c5} 1"
+  (hidden, respelled) = ("a\u{200b}", "A\u{30a}")
+  has_hidden = "a name can't have the hidden character U+200B"
+  respells_net = "the net {respelled} was spelled another way before"
+  (line, reason) = each(
+    ("layers", "the layers are already listed"),
+    ("pad {hidden} B round 0 0", "expected pad NAME NET SHAPE X Y SIZE..."),
+    ("pad {hidden} {respelled} round 0 0 1", has_hidden),
+    ("pad b {respelled} round 0 on top", respells_net),
+    ("pad b B round 0 0 0 on nowhere", "a size must be more than 0"),
+    ("pad {respelled} B round 0 0 1 on in1", "a pad must reach the top or the bottom layer"),
+    ("pad \u{c5} B round 0 0 1 on nowhere", "the board has no layer nowhere"),
+    ("trace {hidden} 1 0 0 1", "expected trace NET WIDTH X Y X Y..."),
+    ("trace {respelled} 1 0 0 on top", respells_net),
+    ("trace B 0 0 0 on top", "expected trace NET WIDTH X Y X Y..."),
+    ("trace B 0 0 0 1 1 2", "a size must be more than 0"),
+    ("trace B 1 0 0 1 1 2", "the trace's last point has no Y"),
+    ("via {hidden}", "expected via NET X Y DIAMETER"),
+    ("via {hidden} 0", has_hidden),
+    ("via B 0 0 on nowhere", "expected via NET X Y DIAMETER"),
+    ("clearance {hidden}", "expected clearance NET MM"),
+    ("clearance {hidden} -1", has_hidden),
+    ("clearance \u{c5} -1", "the net \u{c5} already has a clearance"),
+  )
+  expect refusal("{start}\n{line}") == "4: {reason}"
+}
+
+test "a layers line is checked for its place, then for repeats, and then for hidden characters" {
+  expect refusal("via A 0 0 1\nlayers") == "2: the layers must be listed before any copper"
+  expect refusal("layers a\u{200b} b b") == "1: there is already a layer b"
+  expect refusal("layers \u{c5} A\u{30a} \u{c5}")
+    == "1: the layer A\u{30a} was spelled another way before"
+}
+
 test "damaged input is read or refused, without a panic" (position: u16, new_byte: u8?) {
   text = each(
     "pad a A oval 1e6 -1e6 1e6 2\npad b B rect 0 0 1 1\ntrace A 1 0 0 1 1 2 2",

@@ -68,6 +68,71 @@ test "a measurement off the route counts, with a warning" {
   ])
 }
 
+test "an open is asked for from the first group of joined pads to each other one" {
+  board = """
+    pad G1 GND round 5 0 1
+    pad G2 GND round 10 0 1
+    pad G3 GND round 15 0 1
+    pad G4 GND round 20 0 1
+    pad G5 GND round 25 0 1
+    pad G6 GND round 30 0 1
+    pad V1 VCC round 0 10 1
+    """
+  log = "G2 G3\nG4 G3\nG6 G5\nG1 V1\nV1 G2\n"
+  expect run_on(board, route: "G1 G2 G3\nG4 V1\n", log: log, clearance: "0.5") == printed([
+    "1 of 2 nets still needs a measurement:",
+    "GND",
+    "  open: measure G1 G2",
+    "  open: measure G1 G5",
+    "Warning: the log has pads that the route never visits: G6 G5",
+  ])
+}
+
+test "a slanted gap of exactly the clearance counts, and a wider one doesn't" {
+  board = """
+    pad a A rect 0 0 1 1
+    pad b B rect 1.3 1.4 1 1
+    pad c C rect -1.3 -1.400001 1 1
+    pad d D oval 0 10 3 1
+    pad e E round 1.9 11.2 1
+    pad f F round -2.1 11.1 1
+    """
+  expect run_on(board, clearance: "0.5") == printed([
+    "4 of 6 nets still need a measurement:",
+    "A",
+    "  short to B: measure a b",
+    "B",
+    "  short to A: measure b a",
+    "D",
+    "  short to E: measure d e",
+    "E",
+    "  short to D: measure e d",
+  ])
+}
+
+test "files with CR LF and comments are read, and the nets are printed in byte order" {
+  board = """
+    \u{feff}# From the layout\r
+    pad\tU1.1\tRESET#\trect 0 0 1 1 # active low\r
+    \r
+    pad U1.2 N2 rect 1.4 0 1 1\r
+    pad U1.3 N10 rect 2.8 0 1 1\r
+    pad U1.4 clk rect 4.2 0 1 1\r
+
+    """
+  (route, log) = ("U1.1 U1.2 # first\r\n", "U1.2 U1.1 # passed\r\n#U1.2 U1.3\r\n")
+  expect run_on(board, route, log, clearance: "0.5") == printed([
+    "3 of 4 nets still need a measurement:",
+    "N10",
+    "  short to N2: measure U1.3 U1.2",
+    "  short to clk: measure U1.3 U1.4",
+    "N2",
+    "  short to N10: measure U1.2 U1.3",
+    "clk",
+    "  short to N10: measure U1.4 U1.3",
+  ])
+}
+
 test "a net with no pads is named" {
   expect run_on("pad a A round 0 0 1\ntrace B 1 0 1 5 1") == printed([
     "2 of 2 nets still need a measurement:",
@@ -369,7 +434,8 @@ test "a comment that ends with a CR doesn't hide the neighbour on the next line"
 }
 
 test "an empty board isn't called covered" {
-  expect run_on("") == printed(["The board has no nets."])
+  expect run_on(each("", "layers top bottom\n# No copper yet\n"))
+    == printed(["The board has no nets."])
 }
 
 test "a bad line is reported with its file and number" {
@@ -377,6 +443,16 @@ test "a bad line is reported with its file and number" {
   expect run_on(row, route: "b", log: "b") == refused(1, "log:1: expected the names of two pads")
   expect run_on(row + "\npad b C round 9 9 1", route: "b", log: "b")
     == refused(1, "board:5: there is already a pad b")
+}
+
+test "a stop off the board, a reading in the log and a pad's second spelling are bad lines" {
+  header = "pad J1.1 VCC round 0 0 1\npad J1.2 GND round 1.2 0 1\n"
+  expect run_on(header, route: "J1.1\nJ1.2 J1.3\n", log: "J1.1 J1.2\n")
+    == refused(1, "route:2: the board has no pad J1.3")
+  expect run_on(header, route: "J1.1 J1.2\n", log: "# shorts\nJ1.1 J1.2 FAIL\n")
+    == refused(1, "log:2: expected the names of two pads")
+  expect run_on("pad \u{c5}1 VCC round 0 0 1\npad A\u{30a}1 GND round 5 0 1\n")
+    == refused(1, "board:2: the pad A\u{30a}1 was spelled another way before")
 }
 
 test "a line that breaks a rule of the layers is a bad line" {
