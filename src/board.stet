@@ -3,27 +3,7 @@ import idmap { Groups, Id, IdMap, NamedIdMap }
 import unicode
 import ./geometry { Length, Shape, Stroke }
 import ./layers { Layer, Span, Stack, bottom_of }
-
-// A name can be printed as it is, and copied from the report into the log.
-pub type Name = Text where hidden_char(it) is none
-
-pub fn hidden_char(word: Str) -> Char? { word.chars.first_where(is_hidden) }
-
-// A person couldn't see it, or a terminal would act on it.
-fn is_hidden(c: Char) -> Bool {
-  c.is_unsafe_to_print()
-    or c.is_space()
-    or unicode.is_default_ignorable(c)
-    or unicode.category(c) is :format
-    or is_noncharacter(c)
-    or is_blank_sign(c)
-}
-
-fn is_noncharacter(c: Char) -> Bool { c is '\u{fdd0}'..='\u{fdef}' or Int(c) % 0x10000 >= 0xfffe }
-
-// The blank Braille cell, the stand-in for a pasted object, a Khitan filler and a musical note with
-// no head. Unicode counts them as symbols or marks, but they show nothing.
-fn is_blank_sign(c: Char) -> Bool { c is '\u{2800}' | '\u{fffc}' | '\u{16fe4}' | '\u{1d159}' }
+import ./names { Name, are_different_texts }
 
 pub data Net { name: Name }
 pub data Pad { name: Name, shape: Shape, span: Span }
@@ -117,12 +97,6 @@ pub type Board {
   claim every net: NetId {
     if @own_clearances.has(net) { @nets.has(net) }
   }
-
-pub spec fn are_different_texts(names: [Name]) -> Bool {
-  every j in 0..names.size {
-    every i in 0..j { unicode.nfc_spec(names[i]) != unicode.nfc_spec(names[j]) }
-  }
-}
 
 spec fn has_normal_form(normal_names: Set<Text>, name: Str) -> Bool {
   any normal: Text {

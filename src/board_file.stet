@@ -5,11 +5,11 @@
 //     trace VCC 0.25 10 5 14 5 16 7 on top
 //     via VCC 16 7 0.6 on top to in2
 //     clearance VCC 2
-import unicode
-import ./board { Board, Name, Piece, Track, are_different_texts, hidden_char }
+import ./board { Board, Piece, Track }
 import ./geometry { Length, Point, Rectangle, Segment, Shape, Stroke }
-import ./layers { Span, Stack, max_layers, read_span }
+import ./layers { Span, Stack, are_named, read_span, read_stack }
 import ./lines { BadLine, Problem, read_length, read_offset, lines_of, words_of }
+import ./names { Name, read_name, respelled }
 
 const trace_usage = "expected trace NET WIDTH X Y X Y..."
 const via_usage = "expected via NET X Y DIAMETER"
@@ -71,10 +71,6 @@ spec fn was_read(board: Board, row: [Str]) -> Bool {
       and read_span(board.stack, ending_of(row[2..])) returns _
     else => false
   }
-}
-
-spec fn are_named(stack: Stack, names: [Str]) -> Bool {
-  stack.size == names.size and every at, name in names { stack[at] == name }
 }
 
 spec fn matches_lines(board: Board, file_lines: [Str]) -> Bool {
@@ -287,22 +283,6 @@ fn set_clearances(edit board: Board, clearances: ClearanceLines) {
   }
 }
 
-fn read_stack(names: [Str]) -> Stack {
-  claim if succeeds { are_named(result, names) and are_different_texts(result) }
-
-  if not (1 <= names.size <= max_layers) {
-    fail Problem { message: "expected the names of 1 to {max_layers} layers" }
-  }
-
-  normal_names = names.map(name => unicode.nfc(name))
-  for index, name in names {
-    if names[..index].has(name) { fail Problem { message: "there is already a layer {name}" } }
-    if normal_names[..index].has(normal_names[index]) { fail respelled("layer", name) }
-  }
-
-  names.map(name => read_name(name))
-}
-
 fn add_pad(edit board: Board, name: Name, net_name: Name, words: [Str]) {
   proved require board.admits_net(net_name)
 
@@ -326,25 +306,10 @@ fn read_trace_span(stack: Stack, ending: [Str]) -> Span {
   read_span(stack, ending)
 }
 
-fn read_name(word: Str) -> Name {
-  claim if succeeds { result == word }
-
-  if hidden_char(word) is some(hidden) {
-    code = Int(hidden).hex(4).upper_ascii()
-    fail Problem { message: "a name can't have the hidden character U+{code}" }
-  }
-
-  word
-}
-
 fn read_net_name(board: Board, word: Str) -> Name {
   name = read_name(word)
   if board.respells_net(name) { fail respelled("net", name) }
   name
-}
-
-fn respelled(kind: Str, name: Str) -> Problem {
-  Problem { message: "the {kind} {name} was spelled another way before" }
 }
 
 fn add_strokes(edit board: Board, net_name: Name, strokes: [Stroke], span: Span) {

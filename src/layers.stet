@@ -1,6 +1,7 @@
 // A board's layers, and the ones that a piece of copper is on.
-import ./board { Name }
+import unicode
 import ./lines { Problem }
+import ./names { Name, are_different_texts, read_name, respelled }
 
 pub const max_layers = 64
 
@@ -16,6 +17,27 @@ pub fn layers_of(stack: Stack) -> List<Layer> {
   claim result.size == max(stack.size, 1) and every at, layer in result { layer == at }
 
   List.filled_by(bottom_of(stack) + 1, layer => layer)
+}
+
+pub spec fn are_named(stack: Stack, names: [Str]) -> Bool {
+  stack.size == names.size and every at, name in names { stack[at] == name }
+}
+
+// Reads the names on a `layers` line.
+pub fn read_stack(names: [Str]) -> Stack {
+  claim if succeeds { are_named(result, names) and are_different_texts(result) }
+
+  if not (1 <= names.size <= max_layers) {
+    fail Problem { message: "expected the names of 1 to {max_layers} layers" }
+  }
+
+  normal_names = names.map(name => unicode.nfc(name))
+  for index, name in names {
+    if names[..index].has(name) { fail Problem { message: "there is already a layer {name}" } }
+    if normal_names[..index].has(normal_names[index]) { fail respelled("layer", name) }
+  }
+
+  names.map(name => read_name(name))
 }
 
 // Two layers, and all those between them.
