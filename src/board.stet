@@ -3,7 +3,7 @@ import idmap { Groups, Id, IdMap, NamedIdMap }
 import unicode
 import ./geometry { Length, Shape, Stroke }
 import ./layers { Layer, Span, Stack, bottom_of }
-import ./names { Name, are_different_texts }
+import ./names { Name, Spellings, are_different_texts }
 
 pub data Net { name: Name }
 pub data Pad { name: Name, shape: Shape, span: Span }
@@ -23,9 +23,8 @@ pub type Board {
   pub readonly net_pads: Groups<Net, Pad> = Groups.new(),
   pub readonly net_tracks: Groups<Net, Track> = Groups.new(),
   pub readonly own_clearances: Map<NetId, Length> = Map(),
-  // The names in Unicode's normal form C, in which all of a name's spellings are the same.
-  normal_net_names: Set<Text> = Set(),
-  normal_pad_names: Set<Text> = Set(),
+  pub readonly net_spellings: Spellings = Spellings.new(),
+  pub readonly pad_spellings: Spellings = Spellings.new(),
 }
   // Every pad belongs to exactly one net of the board, since a group's member has only one owner.
   claim @net_pads.joins(@nets.by_id, @pads.by_id)
@@ -68,12 +67,12 @@ pub type Board {
     }
   }
 
-  // Each name's normal form is kept.
+  // Each name's spelling is kept.
   claim every net: NetId {
-    if @nets.get(net) is some(found) { has_normal_form(@normal_net_names, found.name) }
+    if @nets.get(net) is some(found) { @net_spellings.written.has(found.name) }
   }
   claim every pad: PadId {
-    if @pads.get(pad) is some(found) { has_normal_form(@normal_pad_names, found.name) }
+    if @pads.get(pad) is some(found) { @pad_spellings.written.has(found.name) }
   }
 
   // Every net has some copper to draw and to mark.
@@ -98,12 +97,6 @@ pub type Board {
     if @own_clearances.has(net) { @nets.has(net) }
   }
 
-spec fn has_normal_form(normal_names: Set<Text>, name: Str) -> Bool {
-  any normal: Text {
-    normal_names.has(normal) and normal == unicode.nfc_spec(name)
-  }
-}
-
 pub fn Board.new(take stack: Stack) -> Board {
   proved require are_different_texts(stack)
 
@@ -114,31 +107,10 @@ pub fn Board.new(take stack: Stack) -> Board {
   Board { stack }
 }
 
-// The board has a net with just this name, or has none with the name in any spelling.
-pub spec fn Board.admits_net(self, name: Str) -> Bool {
-  @nets.find(name) is not none or not has_normal_form(@normal_net_names, name)
-}
-
-pub spec fn Board.admits_pad(self, name: Str) -> Bool {
-  @pads.find(name) is not none or not has_normal_form(@normal_pad_names, name)
-}
-
-pub fn Board.respells_net(self, name: Str) -> Bool {
-  claim result or @admits_net(name)
-
-  @nets.find(name) is none and @normal_net_names.has(unicode.nfc(name))
-}
-
-pub fn Board.respells_pad(self, name: Str) -> Bool {
-  claim result or @admits_pad(name)
-
-  @pads.find(name) is none and @normal_pad_names.has(unicode.nfc(name))
-}
-
 // Returns false if the board already has a pad with this name, even on the same net.
 pub fn Board.add_pad(edit self, name: Name, net_name: Name, shape: Shape, span: Span) -> Bool {
   require span.bottom <= bottom_of(@stack), span.can_be_probed(@stack)
-  proved require @admits_pad(name), @admits_net(net_name)
+  proved require @pad_spellings.admits(name), @net_spellings.admits(net_name)
 
   claim result == ((old @pads).find(name) is none)
 
@@ -161,23 +133,23 @@ pub fn Board.add_pad(edit self, name: Name, net_name: Name, shape: Shape, span: 
   }
 
   pad = @pads.add(name, Pad { name, shape, span }) else return false
-  @normal_pad_names.add(unicode.nfc(name))
+  @pad_spellings.add(name)
   net = @nets.find_or_add_by(net_name, _ => Net { name: net_name })
-  @normal_net_names.add(unicode.nfc(net_name))
+  @net_spellings.add(net_name)
   @net_pads.put(net, pad)
   true
 }
 
 pub fn Board.add_track(edit self, net_name: Name, track: Track) {
   require track.span.bottom <= bottom_of(@stack)
-  proved require @admits_net(net_name)
+  proved require @net_spellings.admits(net_name)
 
   claim @has_grown_by(old self, net_name, :stroke(track.stroke), track.span)
   claim identical(@pads, old @pads) and identical(@net_pads, old @net_pads)
   claim identical(@own_clearances, old @own_clearances)
 
   net = @nets.find_or_add_by(net_name, _ => Net { name: net_name })
-  @normal_net_names.add(unicode.nfc(net_name))
+  @net_spellings.add(net_name)
   @net_tracks.put(net, @tracks.add(track))
 }
 

@@ -9,7 +9,7 @@ import ./board { Board, Piece, Track }
 import ./geometry { Length, Point, Rectangle, Segment, Shape, Stroke }
 import ./layers { Span, Stack, are_named, read_span, read_stack }
 import ./lines { BadLine, Problem, read_length, read_offset, lines_of, words_of }
-import ./names { Name, read_name, respelled }
+import ./names { Name, read_name }
 
 const trace_usage = "expected trace NET WIDTH X Y X Y..."
 const via_usage = "expected via NET X Y DIAMETER"
@@ -284,7 +284,7 @@ fn set_clearances(edit board: Board, clearances: ClearanceLines) {
 }
 
 fn add_pad(edit board: Board, name: Name, net_name: Name, words: [Str]) {
-  proved require board.admits_net(net_name)
+  proved require board.net_spellings.admits(net_name)
 
   shape = read_pad_shape(shape_of(words))
   span = read_span(board.stack, ending_of(words))
@@ -292,7 +292,7 @@ fn add_pad(edit board: Board, name: Name, net_name: Name, words: [Str]) {
     fail Problem { message: "a pad must reach the top or the bottom layer" }
   }
 
-  if board.respells_pad(name) { fail respelled("pad", name) }
+  board.pad_spellings.check("pad", name)
   if not board.add_pad(name, net_name, shape, span) {
     fail Problem { message: "there is already a pad {name}" }
   }
@@ -308,12 +308,12 @@ fn read_trace_span(stack: Stack, ending: [Str]) -> Span {
 
 fn read_net_name(board: Board, word: Str) -> Name {
   name = read_name(word)
-  if board.respells_net(name) { fail respelled("net", name) }
+  board.net_spellings.check("net", name)
   name
 }
 
 fn add_strokes(edit board: Board, net_name: Name, strokes: [Stroke], span: Span) {
-  proved require board.admits_net(net_name)
+  proved require board.net_spellings.admits(net_name)
 
   claim has_grown_by_strokes(board, old board, net_name, strokes, span)
   claim identical(board.pads, (old board).pads)

@@ -1,7 +1,6 @@
 // A board's layers, and the ones that a piece of copper is on.
-import unicode
 import ./lines { Problem }
-import ./names { Name, are_different_texts, read_name, respelled }
+import ./names { Name, Spellings, are_different_texts, read_name }
 
 pub const max_layers = 64
 
@@ -31,10 +30,16 @@ pub fn read_stack(names: [Str]) -> Stack {
     fail Problem { message: "expected the names of 1 to {max_layers} layers" }
   }
 
-  normal_names = names.map(name => unicode.nfc(name))
+  var spellings = Spellings.new()
   for index, name in names {
-    if names[..index].has(name) { fail Problem { message: "there is already a layer {name}" } }
-    if normal_names[..index].has(normal_names[index]) { fail respelled("layer", name) }
+    invariant every at in 0..index { spellings.written.has(names[at]) }
+    invariant every j in 0..index {
+      every i in 0..j { names[i] != names[j] }
+    }
+
+    if spellings.written.has(name) { fail Problem { message: "there is already a layer {name}" } }
+    spellings.check("layer", name)
+    spellings.add(name)
   }
 
   names.map(name => read_name(name))

@@ -41,6 +41,58 @@ pub spec fn are_different_texts(names: [Name]) -> Bool {
   }
 }
 
-pub fn respelled(kind: Str, name: Str) -> Problem {
-  Problem { message: "the {kind} {name} was spelled another way before" }
+// The names of one kind that have been used so far. Nets, pads and layers each have their own.
+pub type Spellings {
+  pub readonly written: Set<Text> = Set(),
+  // The same names in Unicode's normal form C, in which all of a name's spellings are the same.
+  normal_forms: Set<Text> = Set(),
+}
+  // No name is here in two spellings.
+  claim every a: Text {
+    every b: Text {
+      if @written.has(a) and @written.has(b) and a != b {
+        unicode.nfc_spec(a) != unicode.nfc_spec(b)
+      }
+    }
+  }
+
+  // Each name's normal form is kept.
+  claim every name: Text {
+    if @written.has(name) { has_normal_form(@normal_forms, name) }
+  }
+
+spec fn has_normal_form(normal_forms: Set<Text>, name: Str) -> Bool {
+  any normal: Text {
+    normal_forms.has(normal) and normal == unicode.nfc_spec(name)
+  }
+}
+
+pub fn Spellings.new() -> Spellings {
+  claim result.written.size == 0
+
+  Spellings {}
+}
+
+// The name has been written just this way before, or not in any spelling.
+pub spec fn Spellings.admits(self, name: Str) -> Bool {
+  @written.has(name) or not has_normal_form(@normal_forms, name)
+}
+
+// Refuses a second spelling of a name. `kind` is what the message calls it, such as "net".
+pub fn Spellings.check(self, kind: Str, name: Str) {
+  claim if succeeds { @admits(name) }
+
+  if not @written.has(name) and @normal_forms.has(unicode.nfc(name)) {
+    fail Problem { message: "the {kind} {name} was spelled another way before" }
+  }
+}
+
+pub fn Spellings.add(edit self, name: Str) {
+  proved require @admits(name)
+
+  claim every other: Text {
+    @written.has(other) == ((old @written).has(other) or other == name)
+  }
+
+  if @written.add(name) { @normal_forms.add(unicode.nfc(name)) }
 }
