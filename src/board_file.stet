@@ -29,33 +29,16 @@ pub fn read_board(text: Str) -> Board {
   claim if succeeds { has_no_other_pads(result, lines_of(text)) }
 
   // A net has its own clearance exactly when a line gives it one, and it's the one on that line.
-  claim if succeeds {
-    every net: Text {
-      every clearance: Length {
-        has_own_clearance(result, net, clearance)
-          == any line in lines_of(text) { gives_clearance(words_of(line), net, clearance) }
-      }
-    }
-  }
+  claim if succeeds { matches_clearances(result, lines_of(text)) }
 
   var board = Board.new([]), clearances = Map<Text, ClearanceLine>(), done = 0
-  lines.each_line(text, words => {
-    // The board matches the lines that have been read, and these words are the next line's.
+  lines.each_line(text, row => {
     invariant 0 <= done <= lines_of(text).size
-    invariant matches_lines(board, lines_of(text)[..done])      // It has their copper,
-    invariant has_no_other_pads(board, lines_of(text)[..done])  // and no pad that they don't name.
-    invariant if is_bare(board) { are_bare(lines_of(text)[..done]) }
-    invariant board.own_clearances.size == 0
-    invariant every net: Text {
-      every clearance: Length {
-        is_kept(clearances, net, clearance)
-          == any line in lines_of(text)[..done] { gives_clearance(words_of(line), net, clearance) }
-      }
-    }
+    invariant has_taken_in(board, clearances, lines_of(text)[..done])
 
-    prove done < lines_of(text).size and words == words_of(lines_of(text)[done])
+    prove done < lines_of(text).size and row == words_of(lines_of(text)[done])
     spec before = board
-    add_row(edit board, edit clearances, words, done + 1)
+    add_row(edit board, edit clearances, row, done + 1)
     proof one_more_line_matches(before, board, lines_of(text), done)
     done += 1
   })
@@ -64,96 +47,50 @@ pub fn read_board(text: Str) -> Board {
   board
 }
 
-fn add_row(edit board: Board, edit clearances: ClearanceLines, words: [Str], line_number: Int) {
-  claim if succeeds { has_grown_by_row(board, old board, words) }
-  claim identical(board.stack, (old board).stack) or is_bare(old board)
-  claim if succeeds and is_bare(board) { is_bare(old board) and is_bare_row(words) }
-  claim if (old board).own_clearances.size == 0 { board.own_clearances.size == 0 }
-  claim if succeeds {
-    every net: Text {
-      every clearance: Length {
-        is_kept(clearances, net, clearance)
-          == (is_kept(old clearances, net, clearance) or gives_clearance(words, net, clearance))
-      }
-    }
-  }
+// A row is the words of one line, starting with its kind. Each kind's reader stops at the first
+// fault, so the order of its checks decides which message a line with two faults gets.
+fn add_row(edit board: Board, edit clearances: ClearanceLines, row: [Str], line_number: Int) {
+  claim if succeeds { has_grown_by_row(board, old board, row) }
+  claim if succeeds { keeps_clearance_of_row(clearances, old clearances, row) }
+  claim if succeeds and is_bare(board) { is_bare(old board) and is_bare_row(row) }
+  claim changes_nothing_else(board, old board, row)
 
-  claim every name: Text {
-    if board.pads.find(name) is not none {
-      (old board).pads.find(name) is not none or names_pad(words, name)
-    }
-  }
-
-  match words {
+  match row {
     [] => {}
-    ["layers", ..] => {
-      if not board.stack.is_empty() { fail Problem { message: "the layers are already listed" } }
-      if board.nets.by_id.size() > 0 {
-        fail Problem { message: "the layers must be listed before any copper" }
-      }
-
-      board = Board.new(read_stack(words[1..]))
-    }
-    ["pad", name, net, _, _, _, _, ..] =>
-      add_pad(edit board, read_name(name), read_net_name(board, net), words[3..])
-    ["pad", ..] => fail Problem { message: "expected pad NAME NET SHAPE X Y SIZE..." }
-    ["trace", net, width, _, _, _, _, ..] => add_strokes(
-      edit board,
-      read_net_name(board, net),
-      read_strokes(width, shape_of(words[3..])),
-      read_trace_span(board.stack, ending_of(words[3..])),
-    )
-    ["trace", ..] => fail Problem { message: trace_usage }
-    ["via", net, _, ..] => board.add_track(read_net_name(board, net), Track {
-      stroke: read_via(shape_of(words[2..])),
-      span: read_span(board.stack, ending_of(words[2..])),
-      is_via: true,
-    })
-    ["via", ..] => fail Problem { message: via_usage }
-    ["clearance", net, millimetres] => {
-      name = read_name(net)
-      if clearances.has(name) {
-        fail Problem { message: "the net {name} already has a clearance" }
-      }
-
-      clearances[name] = ClearanceLine { number: line_number, clearance: read_length(millimetres) }
-    }
-    ["clearance", ..] => fail Problem { message: "expected clearance NET MM" }
+    ["layers", ..] => add_layers(edit board, row)
+    ["pad", ..] => add_pad(edit board, row)
+    ["trace", ..] => add_trace(edit board, row)
+    ["via", ..] => add_via(edit board, row)
+    ["clearance", ..] => add_clearance(edit clearances, row, line_number)
     else => fail Problem {
-      message: "expected layers, pad, trace, via or clearance, but found {words[0]}",
+      message: "expected layers, pad, trace, via or clearance, but found {row[0]}",
     }
   }
 }
 
-fn set_clearances(edit board: Board, clearances: ClearanceLines) {
-  proved require board.own_clearances.size == 0
-
-  claim identical(board.stack, (old board).stack)
-    and identical(board.nets, (old board).nets)
-    and identical(board.pads, (old board).pads)
-    and identical(board.tracks, (old board).tracks)
-    and identical(board.net_pads, (old board).net_pads)
-    and identical(board.net_tracks, (old board).net_tracks)
-  claim if succeeds {
-    every net: Text {
-      every clearance: Length {
-        has_own_clearance(board, net, clearance) == is_kept(clearances, net, clearance)
-      }
-    }
+// layers NAME...
+fn add_layers(edit board: Board, row: [Str]) {
+  if not board.stack.is_empty() { fail Problem { message: "the layers are already listed" } }
+  if board.nets.by_id.size() > 0 {
+    fail Problem { message: "the layers must be listed before any copper" }
   }
 
-  for name, line in clearances {
-    net = board.nets.find(name)
-      else fail BadLine { number: line.number, message: "the net {name} has no copper" }
-    board.set_clearance(net, line.clearance)
-  }
+  board = Board.new(read_stack(row[1..]))
 }
 
-fn add_pad(edit board: Board, name: Name, net_name: Name, words: [Str]) {
-  proved require board.net_spellings.admits(net_name)
+// pad NAME NET SHAPE X Y SIZE... ENDING
+fn add_pad(edit board: Board, row: [Str]) {
+  claim if succeeds and row is ["pad", ..] { has_grown_by_row(board, old board, row) }
 
-  shape = read_pad_shape(shape_of(words))
-  span = read_span(board.stack, ending_of(words))
+  // The shortest is a round pad, which has one size.
+  if row.size < 7 {
+    fail Problem { message: "expected pad NAME NET SHAPE X Y SIZE..." }
+  }
+
+  name = read_name(row[1])
+  net_name = read_net_name(board, row[2])
+  shape = read_pad_shape(before_ending(row[3..]))
+  span = read_span(board.stack, ending_of(row[3..]))
   if not span.can_be_probed(board.stack) {
     fail Problem { message: "a pad must reach the top or the bottom layer" }
   }
@@ -161,6 +98,57 @@ fn add_pad(edit board: Board, name: Name, net_name: Name, words: [Str]) {
   board.pad_spellings.check("pad", name)
   if not board.add_pad(name, net_name, shape, span) {
     fail Problem { message: "there is already a pad {name}" }
+  }
+}
+
+// trace NET WIDTH X Y X Y... ENDING
+fn add_trace(edit board: Board, row: [Str]) {
+  claim if succeeds and row is ["trace", ..] { has_grown_by_row(board, old board, row) }
+
+  // The shortest has two points.
+  if row.size < 7 { fail Problem { message: trace_usage } }
+
+  net_name = read_net_name(board, row[1])
+  strokes = read_strokes(row[2], before_ending(row[3..]))
+  span = read_trace_span(board.stack, ending_of(row[3..]))
+  add_strokes(edit board, net_name, strokes, span)
+}
+
+// via NET X Y DIAMETER ENDING
+fn add_via(edit board: Board, row: [Str]) {
+  claim if succeeds and row is ["via", ..] { has_grown_by_row(board, old board, row) }
+
+  // Once anything follows the net, its name is checked before `read_via` counts the numbers.
+  if row.size < 3 { fail Problem { message: via_usage } }
+
+  net_name = read_net_name(board, row[1])
+  stroke = read_via(before_ending(row[2..]))
+  span = read_span(board.stack, ending_of(row[2..]))
+  board.add_track(net_name, Track { stroke, span, is_via: true })
+}
+
+// clearance NET MM
+fn add_clearance(edit clearances: ClearanceLines, row: [Str], line_number: Int) {
+  if row.size != 3 { fail Problem { message: "expected clearance NET MM" } }
+
+  name = read_name(row[1])
+  if clearances.has(name) {
+    fail Problem { message: "the net {name} already has a clearance" }
+  }
+
+  clearances[name] = ClearanceLine { number: line_number, clearance: read_length(row[2]) }
+}
+
+fn set_clearances(edit board: Board, clearances: ClearanceLines) {
+  proved require board.own_clearances.size == 0
+
+  claim differs_only_in_clearances(board, old board)
+  claim if succeeds { has_just_the_kept_clearances(board, clearances) }
+
+  for name, line in clearances {
+    net = board.nets.find(name)
+      else fail BadLine { number: line.number, message: "the net {name} has no copper" }
+    board.set_clearance(net, line.clearance)
   }
 }
 
@@ -193,12 +181,12 @@ fn add_strokes(edit board: Board, net_name: Name, strokes: [Stroke], span: Span)
   }
 }
 
-// A line's shape goes up to the word `on`, which begins its ending. Callers leave out the names
-// before the shape, since one of those may be `on` too.
-fn shape_of(words: [Str]) -> [Str] { words[..ending_start(words)] }
+// The word `on` begins a line's ending, which names its layers. Callers leave out the names at the
+// start of the line, since one of those may be `on` too.
+fn before_ending(words: [Str]) -> [Str] { words[..ending_start(words)] }
 
 fn ending_of(words: [Str]) -> [Str] {
-  claim shape_of(words) + result == words
+  claim before_ending(words) + result == words
   claim result is [] | ["on", ..]
 
   words[ending_start(words)..]

@@ -11,16 +11,16 @@ spec fn gives(stack: Stack, row: [Str], net: Str, shape: Shape, span: Span) -> B
   match row {
     ["pad", _, named, _, ..] => named == net
       and ends_with_span(stack, row[3..], span)
-      and read_pad_shape(shape_of(row[3..])) returns given
+      and read_pad_shape(before_ending(row[3..])) returns given
       and given == shape
     ["trace", named, width, _, ..] => named == net
       and ends_with_span(stack, row[3..], span)
       and shape is :stroke(stroke)
-      and read_strokes(width, shape_of(row[3..])) returns strokes
+      and read_strokes(width, before_ending(row[3..])) returns strokes
       and strokes.has(stroke)
     ["via", named, _, ..] => named == net
       and ends_with_span(stack, row[2..], span)
-      and read_via(shape_of(row[2..])) returns stroke
+      and read_via(before_ending(row[2..])) returns stroke
       and shape == :stroke(stroke)
     else => false
   }
@@ -37,12 +37,12 @@ spec fn was_read(board: Board, row: [Str]) -> Bool {
     [] => true
     ["clearance", _, millimetres] => read_length(millimetres) returns _
     ["layers", _, ..] => are_named(board.stack, row[1..])
-    ["pad", name, net, _, ..] => read_pad_shape(shape_of(row[3..])) returns shape
+    ["pad", name, net, _, ..] => read_pad_shape(before_ending(row[3..])) returns shape
       and read_span(board.stack, ending_of(row[3..])) returns span
       and board.has_pad(name, net, shape, span)
-    ["trace", _, width, _, ..] => (read_strokes(width, shape_of(row[3..])) returns _)
+    ["trace", _, width, _, ..] => (read_strokes(width, before_ending(row[3..])) returns _)
       and read_span(board.stack, ending_of(row[3..])) returns _
-    ["via", _, _, ..] => (read_via(shape_of(row[2..])) returns _)
+    ["via", _, _, ..] => (read_via(before_ending(row[2..])) returns _)
       and read_span(board.stack, ending_of(row[2..])) returns _
     else => false
   }
@@ -80,6 +80,15 @@ spec fn gives_clearance(row: [Str], net: Str, clearance: Length) -> Bool {
 
 spec fn has_own_clearance(board: Board, net_name: Str, clearance: Length) -> Bool {
   board.nets.find(net_name) is some(net) and board.own_clearances.get(net) == clearance
+}
+
+spec fn matches_clearances(board: Board, file_lines: [Str]) -> Bool {
+  every net: Text {
+    every clearance: Length {
+      has_own_clearance(board, net, clearance)
+        == any line in file_lines { gives_clearance(words_of(line), net, clearance) }
+    }
+  }
 }
 
 // The shape has this centre, width and height.

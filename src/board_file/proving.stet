@@ -1,6 +1,20 @@
 // How `read_board`'s claims are proved, one line at a time. None of this runs.
 part of board_file
 
+// The board and the kept clearances have all that these lines give, and nothing more.
+spec fn has_taken_in(board: Board, clearances: ClearanceLines, file_lines: [Str]) -> Bool {
+  matches_lines(board, file_lines)
+    and has_no_other_pads(board, file_lines)
+    and (if is_bare(board) { are_bare(file_lines) })
+    and board.own_clearances.size == 0
+    and every net: Text {
+      every clearance: Length {
+        is_kept(clearances, net, clearance)
+          == any line in file_lines { gives_clearance(words_of(line), net, clearance) }
+      }
+    }
+}
+
 spec fn is_kept(clearances: ClearanceLines, net: Str, clearance: Length) -> Bool {
   clearances.get(net) is some(line) and line.clearance == clearance
 }
@@ -25,6 +39,31 @@ spec fn has_grown_by_row(board: Board, before: Board, row: [Str]) -> Bool {
       }
     }
   }
+}
+
+// The clearances are those from before, and any that the row gives.
+spec fn keeps_clearance_of_row(
+  clearances: ClearanceLines,
+  before: ClearanceLines,
+  row: [Str],
+) -> Bool {
+  every net: Text {
+    every clearance: Length {
+      is_kept(clearances, net, clearance)
+        == (is_kept(before, net, clearance) or gives_clearance(row, net, clearance))
+    }
+  }
+}
+
+// Only a bare board's layers have changed, no clearance has been set, and any new pad is the row's.
+spec fn changes_nothing_else(board: Board, before: Board, row: [Str]) -> Bool {
+  (identical(board.stack, before.stack) or is_bare(before))
+    and (if before.own_clearances.size == 0 { board.own_clearances.size == 0 })
+    and every name: Text {
+      if board.pads.find(name) is not none {
+        before.pads.find(name) is not none or names_pad(row, name)
+      }
+    }
 }
 
 proof fn one_more_line_matches(before: Board, board: Board, file_lines: [Str], done: Int) {
@@ -76,6 +115,23 @@ spec fn keeps_pads(board: Board, before: Board) -> Bool {
           if before.has_pad(name, net, shape, span) { board.has_pad(name, net, shape, span) }
         }
       }
+    }
+  }
+}
+
+spec fn differs_only_in_clearances(board: Board, before: Board) -> Bool {
+  identical(board.stack, before.stack)
+    and identical(board.nets, before.nets)
+    and identical(board.pads, before.pads)
+    and identical(board.tracks, before.tracks)
+    and identical(board.net_pads, before.net_pads)
+    and identical(board.net_tracks, before.net_tracks)
+}
+
+spec fn has_just_the_kept_clearances(board: Board, clearances: ClearanceLines) -> Bool {
+  every net: Text {
+    every clearance: Length {
+      has_own_clearance(board, net, clearance) == is_kept(clearances, net, clearance)
     }
   }
 }
