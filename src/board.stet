@@ -165,11 +165,15 @@ pub fn Board.set_clearance(edit self, net: NetId, clearance: Length) {
   @own_clearances[net] = clearance
 }
 
-// `usual` is the clearance of the nets that don't have their own.
-pub fn Board.clearance_of(self, net: NetId, usual: Length) -> Length {
-  claim if @own_clearances.has(net) { @own_clearances.get(net) == result } else { result == usual }
+// The default is `--clearance`, which holds for the nets that don't have their own.
+pub fn Board.clearance_of(self, net: NetId, default_clearance: Length) -> Length {
+  claim if @own_clearances.has(net) {
+    @own_clearances.get(net) == result
+  } else {
+    result == default_clearance
+  }
 
-  @own_clearances.get(net) else usual
+  @own_clearances.get(net) else default_clearance
 }
 
 pub fn Board.net_of(self, pad: PadId) -> NetId {

@@ -34,13 +34,13 @@ pub spec fn was_measured(board: Board, log: [Measurement], a: NetId, b: NetId) -
 // The list has each layer on which the two nets are neighbours, top first, and no other.
 pub spec fn are_shared_layers(
   board: Board,
-  clearance: Length,
+  default_clearance: Length,
   a: NetId,
   b: NetId,
   listed: [Layer],
 ) -> Bool {
   is_top_first(listed) and every layer: Layer {
-    listed.has(layer) == are_neighbours_on(board, clearance, layer, a, b)
+    listed.has(layer) == are_neighbours_on(board, default_clearance, layer, a, b)
   }
 }
 
@@ -69,7 +69,7 @@ pub spec fn are_islands(board: Board, log: [Measurement], net: NetId, islands: [
 }
 
 // Returns each net's coverage, in the order of their names.
-pub fn assess(board: Board, clearance: Length, log: [Measurement]) -> List<Coverage> {
+pub fn assess(board: Board, default_clearance: Length, log: [Measurement]) -> List<Coverage> {
   require every entry in log { board.pads.has(entry.first) and board.pads.has(entry.second) }
 
   // No net is left out, and none is counted twice.
@@ -83,7 +83,7 @@ pub fn assess(board: Board, clearance: Length, log: [Measurement]) -> List<Cover
   // A net is short-covered exactly when it was measured against every neighbour.
   claim every coverage in result {
     coverage.is_short_covered() == every other: NetId {
-      if are_neighbours(board, clearance, coverage.net, other) {
+      if are_neighbours(board, default_clearance, coverage.net, other) {
         was_measured(board, log, coverage.net, other)
       }
     }
@@ -93,14 +93,14 @@ pub fn assess(board: Board, clearance: Length, log: [Measurement]) -> List<Cover
   claim every coverage in result {
     every other: NetId {
       (any neighbour in coverage.unmeasured_neighbours { neighbour.net == other })
-        == (are_neighbours(board, clearance, coverage.net, other)
+        == (are_neighbours(board, default_clearance, coverage.net, other)
           and not was_measured(board, log, coverage.net, other))
     }
   }
 
   claim every coverage in result {
     every neighbour in coverage.unmeasured_neighbours {
-      are_shared_layers(board, clearance, coverage.net, neighbour.net, neighbour.layers)
+      are_shared_layers(board, default_clearance, coverage.net, neighbour.net, neighbour.layers)
     }
   }
 
@@ -111,10 +111,10 @@ pub fn assess(board: Board, clearance: Length, log: [Measurement]) -> List<Cover
 
   claim every coverage in result { are_islands(board, log, coverage.net, coverage.islands) }
 
-  neighbours = find_neighbours(board, clearance)
+  neighbours = find_neighbours(board, default_clearance)
   prove every a: NetId {
     every b: NetId {
-      are_linked(neighbours, a, b) == are_neighbours(board, clearance, a, b)
+      were_found(neighbours, a, b) == are_neighbours(board, default_clearance, a, b)
     }
   }
 
@@ -129,10 +129,10 @@ pub fn assess(board: Board, clearance: Length, log: [Measurement]) -> List<Cover
 }
 
 // Whatever clearance the other net has, no net is short-covered until it has been measured against
-// all copper within its own, or within the usual one if it has none.
+// all copper within its own, or within the default one if it has none.
 pub proof fn no_tick_comes_early(
   board: Board,
-  usual: Length,
+  default_clearance: Length,
   log: [Measurement],
   own: Piece,
   other: Piece,
@@ -142,19 +142,19 @@ pub proof fn no_tick_comes_early(
   require board.has_piece(own), board.has_piece(other), own.net != other.net
   require own.span.top <= layer <= own.span.bottom, other.span.top <= layer <= other.span.bottom
 
-  spec distance = board.own_clearances.get(own.net) else usual
+  spec distance = board.own_clearances.get(own.net) else default_clearance
 
   require comes_within(own.shape, other.shape, distance)
 
-  claim every coverage in assess(board, usual, log) {
+  claim every coverage in assess(board, default_clearance, log) {
     if coverage.net == own.net and coverage.is_short_covered() {
       was_measured(board, log, own.net, other.net)
     }
   }
 
-  larger = max(distance, board.clearance_of(other.net, usual))
+  larger = max(distance, board.clearance_of(other.net, default_clearance))
   geometry.wider_clearance_keeps_close(own.shape, other.shape, distance, larger)
-  prove are_neighbours_on(board, usual, layer, own.net, other.net)
+  prove are_neighbours_on(board, default_clearance, layer, own.net, other.net)
 }
 
 fn islands_of(board: Board, net: NetId, leaders: Set<PadId>) -> List<PadId> {
@@ -193,49 +193,50 @@ fn unmeasured_neighbours(
 ) -> List<Neighbour> {
   claim every other: NetId {
     (any neighbour in result { neighbour.net == other })
-      == (are_linked(neighbours, net, other) and not measured.has((net, other)))
+      == (were_found(neighbours, net, other) and not measured.has((net, other)))
   }
 
   claim every neighbour in result {
-    are_linked_on(neighbours, net, neighbour.net, neighbour.layers)
+    were_found_on(neighbours, net, neighbour.net, neighbour.layers)
   }
 
-  linked_nets(net, neighbours)
+  neighbours_of(net, neighbours)
     .filter(other => not measured.has((net, other)))
     .map(other => Neighbour { net: other, layers: shared_layers(net, other, neighbours) })
 }
 
-spec fn are_linked(neighbours: [Neighbours], a: NetId, b: NetId) -> Bool {
+// `neighbours` has the two nets as neighbours on some layer.
+spec fn were_found(neighbours: [Neighbours], a: NetId, b: NetId) -> Bool {
   any layer in 0..neighbours.size { neighbours[layer].has(a, b) }
 }
 
-spec fn are_linked_on(neighbours: [Neighbours], a: NetId, b: NetId, listed: [Layer]) -> Bool {
+spec fn were_found_on(neighbours: [Neighbours], a: NetId, b: NetId, listed: [Layer]) -> Bool {
   is_top_first(listed) and every layer: Layer {
     listed.has(layer) == (layer < neighbours.size and neighbours[layer].has(a, b))
   }
 }
 
-fn linked_nets(net: NetId, neighbours: [Neighbours]) -> List<NetId> {
-  claim every other: NetId { result.has(other) == are_linked(neighbours, net, other) }
+fn neighbours_of(net: NetId, neighbours: [Neighbours]) -> List<NetId> {
+  claim every other: NetId { result.has(other) == were_found(neighbours, net, other) }
 
   var others = Set<NetId>()
-  for index, links in neighbours {
+  for index, on_layer in neighbours {
     invariant every other: NetId {
-      others.has(other) == are_linked(neighbours[..index], net, other)
+      others.has(other) == were_found(neighbours[..index], net, other)
     }
 
-    others.extend(links.rights_of(net))
+    others.extend(on_layer.rights_of(net))
   }
 
   others.keys()
 }
 
 fn shared_layers(net: NetId, other: NetId, neighbours: [Neighbours]) -> List<Layer> {
-  claim are_linked_on(neighbours, net, other, result)
+  claim were_found_on(neighbours, net, other, result)
 
   var shared = List<Layer>()
-  for layer, links in neighbours {
-    if links.has(net, other) { shared.push(layer) }
+  for layer, on_layer in neighbours {
+    if on_layer.has(net, other) { shared.push(layer) }
   }
 
   shared

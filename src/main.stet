@@ -90,11 +90,11 @@ fn run(options: Options) {
       and entries == log
   }
 
-  claim before picture(board, clearance, nets, route) {
+  claim before picture(board, default_clearance, nets, route) {
     (last assess(assessed, used, _) returned found
         and identical(found, nets)
         and identical(assessed, board)
-        and used == clearance)
+        and used == default_clearance)
       and last read_route(_, routed) returned stops
       and identical(routed, board)
       and stops == route
@@ -109,9 +109,9 @@ fn run(options: Options) {
       and stops == route
   }
 
-  // The clearance is the one that was asked for.
-  claim before assess(_, clearance, _) {
-    lines.read_length(options.clearance) returns given and given == clearance
+  // The default clearance is the one that was asked for.
+  claim before assess(_, default_clearance, _) {
+    lines.read_length(options.clearance) returns given and given == default_clearance
   }
 
   // It only succeeds once it has saved that picture and printed that report.
@@ -123,16 +123,16 @@ fn run(options: Options) {
     any report(_, _, _, _) returned text { print_report(text: text) returned _ }
   }
 
-  clearance = lines.read_length(options.clearance) catch problem {
+  default_clearance = lines.read_length(options.clearance) catch problem {
     fail Failure { trouble: :bad_argument, message: "--clearance: {problem.message}" }
   }
 
   board = load(options.board, text => read_board(text))
   route = load(options.route, text => read_route(text, board))
   log = load(options.log, text => read_log(text, board))
-  nets = assess(board, clearance, log)
+  nets = assess(board, default_clearance, log)
 
-  save_picture(options, picture(board, clearance, nets, route))
+  save_picture(options, picture(board, default_clearance, nets, route))
   print_report(report(board, nets, route, log))
 }
 

@@ -78,24 +78,30 @@ fn between(board: Board, net: NetId, other: Neighbour) -> Measurement? {
   }
 }
 
-spec fn is_covered(board: Board, clearance: Length, log: [Measurement], net: NetId) -> Bool {
+spec fn is_covered(
+  board: Board,
+  default_clearance: Length,
+  log: [Measurement],
+  net: NetId,
+) -> Bool {
   is_all_joined(board, log, net) and every other: NetId {
-    if are_neighbours(board, clearance, net, other) { was_measured(board, log, net, other) }
+    if are_neighbours(board, default_clearance, net, other) { was_measured(board, log, net, other) }
   }
 }
 
 // A net is listed exactly when the log doesn't cover it for both shorts and opens.
 pub proof fn the_uncovered_nets_are_listed(
   board: Board,
-  clearance: Length,
+  default_clearance: Length,
   log: [Measurement],
   net: NetId,
 ) {
   require every entry in log { board.pads.has(entry.first) and board.pads.has(entry.second) }
   require board.nets.has(net)
 
-  claim if assess(board, clearance, log) returns nets and needs(board, nets) returns listed {
-    (any need in listed { need.net == net }) == not is_covered(board, clearance, log, net)
+  claim if assess(board, default_clearance, log) returns nets
+      and needs(board, nets) returns listed {
+    (any need in listed { need.net == net }) == not is_covered(board, default_clearance, log, net)
   }
 }
 
@@ -110,7 +116,7 @@ spec fn Need.is_met_by(self, log: [Measurement]) -> Bool {
 // no pad.
 pub proof fn the_listed_measurements_are_enough(
   board: Board,
-  clearance: Length,
+  default_clearance: Length,
   log: [Measurement],
   longer: [Measurement],
   net: NetId,
@@ -118,18 +124,20 @@ pub proof fn the_listed_measurements_are_enough(
   require every entry in log { board.pads.has(entry.first) and board.pads.has(entry.second) }
   require board.nets.has(net)
   require every entry in log { longer.has(entry) }
-  require every need in needs(board, assess(board, clearance, log)) { need.is_met_by(longer) }
+  require every need in needs(board, assess(board, default_clearance, log)) {
+    need.is_met_by(longer)
+  }
 
   claim is_all_joined(board, longer, net)
   claim every other: NetId {
-    if are_neighbours(board, clearance, net, other)
+    if are_neighbours(board, default_clearance, net, other)
         and has_pads(board, net)
         and has_pads(board, other) {
       was_measured(board, longer, net, other)
     }
   }
 
-  nets = assess(board, clearance, log)
+  nets = assess(board, default_clearance, log)
   if nets.first_where(coverage => coverage.net == net) is some(coverage) {
     prove every a: PadId {
       every b: PadId {

@@ -1,6 +1,5 @@
 // Finds the nets whose copper comes within the clearance of each other on a layer. Between two
-// nets, the larger of their clearances holds. `clearance` is for the nets that don't have their
-// own.
+// nets, the larger of their clearances holds.
 import idmap { ManyToMany }
 import ./board { Board, Net, NetId, Piece }
 import ./geometry { Length, Shape, comes_within, is_within }
@@ -11,13 +10,13 @@ pub type Neighbours = ManyToMany<Net, Net, ()>
 
 pub spec fn are_neighbours_on(
   board: Board,
-  clearance: Length,
+  default_clearance: Length,
   layer: Int,
   a: NetId,
   b: NetId,
 ) -> Bool {
   opaque
-  larger = max(board.clearance_of(a, clearance), board.clearance_of(b, clearance))
+  larger = max(board.clearance_of(a, default_clearance), board.clearance_of(b, default_clearance))
   a != b and any first: Piece {
     any second: Piece {
       board.has_piece(first)
@@ -31,29 +30,29 @@ pub spec fn are_neighbours_on(
   }
 }
 
-pub spec fn are_neighbours(board: Board, clearance: Length, a: NetId, b: NetId) -> Bool {
-  any layer: Int { are_neighbours_on(board, clearance, layer, a, b) }
+pub spec fn are_neighbours(board: Board, default_clearance: Length, a: NetId, b: NetId) -> Bool {
+  any layer: Int { are_neighbours_on(board, default_clearance, layer, a, b) }
 }
 
 // Returns the neighbours on each layer, top first.
-pub fn find_neighbours(board: Board, clearance: Length) -> List<Neighbours> {
+pub fn find_neighbours(board: Board, default_clearance: Length) -> List<Neighbours> {
   claim result.size <= layers.max_layers
   claim every layer: Int {
     every a: NetId {
       every b: NetId {
         (0 <= layer < result.size and result[layer].has(a, b))
-          == are_neighbours_on(board, clearance, layer, a, b)
+          == are_neighbours_on(board, default_clearance, layer, a, b)
       }
     }
   }
 
-  layers_of(board.stack).map(layer => neighbours_on(board, clearance, layer))
+  layers_of(board.stack).map(layer => neighbours_on(board, default_clearance, layer))
 }
 
-fn neighbours_on(board: Board, clearance: Length, layer: Layer) -> Neighbours {
+fn neighbours_on(board: Board, default_clearance: Length, layer: Layer) -> Neighbours {
   claim every a: NetId {
     every b: NetId {
-      result.has(a, b) == are_neighbours_on(board, clearance, layer, a, b)
+      result.has(a, b) == are_neighbours_on(board, default_clearance, layer, a, b)
     }
   }
 
@@ -69,7 +68,7 @@ fn neighbours_on(board: Board, clearance: Length, layer: Layer) -> Neighbours {
     geometry.is_within_is_exact(a, b, gap)
   }
 
-  sweep(zones_on(board, clearance, layer))
+  sweep(zones_on(board, default_clearance, layer))
 }
 
 // A piece of copper, and its net's clearance around it.
@@ -79,9 +78,9 @@ fn Zone.left(self) -> Int { @shape.bounds().left - @clearance }
 fn Zone.right(self) -> Int { @shape.bounds().right + @clearance }
 
 // Returns a zone for each piece on the layer, from left to right.
-fn zones_on(board: Board, clearance: Length, layer: Layer) -> List<Zone> {
+fn zones_on(board: Board, default_clearance: Length, layer: Layer) -> List<Zone> {
   claim every zone in result {
-    zone.clearance == board.clearance_of(zone.net, clearance) and any piece: Piece {
+    zone.clearance == board.clearance_of(zone.net, default_clearance) and any piece: Piece {
       board.has_piece(piece)
         and piece.span.has(layer)
         and piece.net == zone.net
@@ -102,7 +101,7 @@ fn zones_on(board: Board, clearance: Length, layer: Layer) -> List<Zone> {
   var zones = board.copper().filter(piece => piece.span.has(layer)).map(piece => Zone {
     net: piece.net,
     shape: piece.shape,
-    clearance: board.clearance_of(piece.net, clearance),
+    clearance: board.clearance_of(piece.net, default_clearance),
   })
 
   zones.sort_by_int(zone => zone.left())
@@ -114,12 +113,12 @@ spec fn is_close_pair(first: Zone, second: Zone) -> Bool {
     and is_within(first.shape, second.shape, max(first.clearance, second.clearance))
 }
 
-// Every link comes from a close pair of zones, and goes both ways.
-spec fn is_justified(links: Neighbours, zones: [Zone]) -> Bool {
+// Every pair of neighbours comes from a close pair of zones, and goes both ways.
+spec fn is_justified(found: Neighbours, zones: [Zone]) -> Bool {
   every a: NetId {
     every b: NetId {
-      if links.has(a, b) {
-        links.has(b, a) and any first in zones {
+      if found.has(a, b) {
+        found.has(b, a) and any first in zones {
           any second in zones {
             first.net == a and second.net == b and is_close_pair(first, second)
           }
@@ -143,30 +142,30 @@ fn sweep(zones: [Zone]) -> Neighbours {
     }
   }
 
-  var links: Neighbours = ManyToMany.new()
+  var found: Neighbours = ManyToMany.new()
 
   // The zones of a close pair overlap by the smaller of their clearances, so by at least this.
-  overlap = zones.map(zone => zone.clearance).min() else return links
+  overlap = zones.map(zone => zone.clearance).min() else return found
   for index, zone in zones {
-    invariant is_justified(links, zones)
+    invariant is_justified(found, zones)
     invariant every i in 0..index {
       every j in i + 1..zones.size {
-        if is_close_pair(zones[i], zones[j]) { links.has(zones[i].net, zones[j].net) }
+        if is_close_pair(zones[i], zones[j]) { found.has(zones[i].net, zones[j].net) }
       }
     }
 
-    spec earlier = links
+    spec earlier = found
     (bounds, limit) = (zone.shape.bounds(), zone.right() - overlap)
     for later in index + 1..zones.size {
-      invariant is_justified(links, zones)
+      invariant is_justified(found, zones)
       invariant every a: NetId {
         every b: NetId {
-          if earlier.has(a, b) { links.has(a, b) }
+          if earlier.has(a, b) { found.has(a, b) }
         }
       }
 
       invariant every j in index + 1..later {
-        if is_close_pair(zone, zones[j]) { links.has(zone.net, zones[j].net) }
+        if is_close_pair(zone, zones[j]) { found.has(zone.net, zones[j].net) }
       }
 
       other = zones[later]
@@ -175,17 +174,17 @@ fn sweep(zones: [Zone]) -> Neighbours {
       if not bounds.is_near(other.shape.bounds(), clearance) { continue }
 
       // A wide clearance reaches the same net many times, and once is enough.
-      if other.net == zone.net or links.has(zone.net, other.net) { continue }
+      if other.net == zone.net or found.has(zone.net, other.net) { continue }
       if is_within(zone.shape, other.shape, clearance) {
         prove is_close_pair(zone, other) and is_close_pair(other, zone) by {
           geometry.is_within_is_symmetric(zone.shape, other.shape, clearance)
         }
 
-        _ = links.add(zone.net, other.net, ())
-        _ = links.add(other.net, zone.net, ())
+        _ = found.add(zone.net, other.net, ())
+        _ = found.add(other.net, zone.net, ())
       }
     }
   }
 
-  links
+  found
 }

@@ -2,9 +2,9 @@ import ./board_file { read_board }
 import ./lines { read_length }
 import ./model { Job, Sample, spread_job }
 
-fn pairs(board_text: Str, clearance: Str, layer: Int = 0) -> List<Text> {
+fn pairs(board_text: Str, default_clearance: Str, layer: Int = 0) -> List<Text> {
   board = read_board(board_text)
-  neighbours = find_neighbours(board, read_length(clearance))[layer]
+  neighbours = find_neighbours(board, read_length(default_clearance))[layer]
   board.nets.by_id.ids()
     .flat_map(net => {
       neighbours.rights_of(net).map(other => board.nets.at(net).name + board.nets.at(other).name)
@@ -48,15 +48,15 @@ test "a via has neighbours on the layers that it passes through, and on no other
 }
 
 test "the larger of two nets' clearances holds for both, whichever is on the left" {
-  (own, usual) = each(
+  (own, default_clearance) = each(
     ("clearance A 2", "0.5"),
     ("clearance A 0", "2"),
     ("clearance A 2\nclearance B 0", "0.5"),
     ("clearance A 1.5\nclearance B 2", "9"),
   )
   side = each("", "-")
-  expect pairs("{own}\nvia A 0 0 1\nvia B {side}3 0 1", usual) == ["AB", "BA"]
-  expect pairs("{own}\nvia A 0 0 1\nvia B {side}3.000001 0 1", usual).is_empty()
+  expect pairs("{own}\nvia A 0 0 1\nvia B {side}3 0 1", default_clearance) == ["AB", "BA"]
+  expect pairs("{own}\nvia A 0 0 1\nvia B {side}3.000001 0 1", default_clearance).is_empty()
 }
 
 test "a wide clearance reaches past nets that aren't each other's neighbours" {

@@ -4,7 +4,7 @@ import ./board { Board, NetId, PadId, Track, TrackId }
 import ./coverage { Coverage }
 import ./layers { Layer, bottom_of }
 import ./palette { css, route_colour }
-import ./view { Frame, Spot, View, px }
+import ./view { Frame, PagePoint, View, px }
 
 fn pad_frame(board: Board, view: View, pad: PadId) -> Frame { view.frame(board.pads.at(pad).shape) }
 
@@ -79,7 +79,7 @@ pub fn route(board: Board, view: View, layer: Layer, pads: [PadId]) -> Html {
 fn widest_line(pad: Frame) -> F64 { max(pad.short_side() - 0.005, 0.0) / 9.0 }
 
 // A line with an arrowhead halfway along it. Its dark edge shows up on bright copper.
-fn hop(from: Spot, to: Spot, colour: Str, width: F64) -> Html {
+fn hop(from: PagePoint, to: PagePoint, colour: Str, width: F64) -> Html {
   degrees = (to.y - from.y).atan2(to.x - from.x).to_degrees()
   path = "M{px(from.x)} {px(from.y)}L{px(to.x)} {px(to.y)}"
   """
@@ -183,7 +183,7 @@ pub fn tick_on(board: Board, view: View, target: Ticked) -> Html {
     :track(track) => {
       Track { stroke, is_via, .. } = board.tracks.at(track)
       if is_via { return corner_tick(view.frame(:stroke(stroke))) }
-      tick(view.spot(stroke.line.from), min(view.pixels(stroke.radius), 9.0))
+      tick(view.point(stroke.line.from), min(view.pixels(stroke.radius), 9.0))
     }
   }
 }
@@ -193,10 +193,10 @@ fn corner_tick(frame: Frame) -> Html {
   Frame { centre, width, height, corner_radius } = frame
   radius = min(min(0.42 * frame.short_side(), 0.25 * max(width, height)), 9.0)
   inset = radius + max(corner_radius - radius, 0.0) * (1.0 - (0.5).sqrt())
-  tick(Spot { x: centre.x + width / 2.0 - inset, y: centre.y - height / 2.0 + inset }, radius)
+  tick(PagePoint { x: centre.x + width / 2.0 - inset, y: centre.y - height / 2.0 + inset }, radius)
 }
 
-pub fn tick(centre: Spot, radius: F64) -> Html {
+pub fn tick(centre: PagePoint, radius: F64) -> Html {
   """
     <g class="tick" transform="translate({px(centre.x)} {px(centre.y)}) scale({px(radius)})" stroke="{css(palette.page)}"><circle r="0.93" stroke-width="0.14"/><path d="M-.5 0L-.12 .4L.5 -.38" fill="none" stroke-width="0.28"/></g>
 

@@ -6,13 +6,13 @@ import ./geometry { Length, Shape, Stroke }
 import ./layers { Layer, layers_of }
 import ./overlay
 import ./palette { Grade, css, grade }
-import ./view { Frame, Spot, View, margin, page_width, px }
+import ./view { Frame, PagePoint, View, margin, page_width, px }
 import ./lines
 
 const board_top = 120.0
 const title_height = 40.0  // above each layer's panel
 
-pub fn picture(board: Board, clearance: Length, nets: [Coverage], route: [PadId]) -> Text {
+pub fn picture(board: Board, default_clearance: Length, nets: [Coverage], route: [PadId]) -> Text {
   // A tick is only drawn on a short-covered net's copper, apart from the one in the heading.
   claim before overlay.tick_on(_, _, target) {
     any net in nets { net.is_short_covered() and target.is_on(board, net.net) }
@@ -28,7 +28,7 @@ pub fn picture(board: Board, clearance: Length, nets: [Coverage], route: [PadId]
   svg: Html = """
     <svg xmlns="http://www.w3.org/2000/svg" width="{width}" height="{height}" viewBox="0 0 {width} {height}" font-family="sans-serif" font-size="14" fill="{css(palette.ink)}" stroke-linecap="round" stroke-linejoin="round">
     <rect width="{width}" height="{height}" fill="{css(palette.page)}"/>
-    {heading(clearance, board.own_clearances.size, nets)}
+    {heading(default_clearance, board.own_clearances.size, nets)}
     {layers_of(board.stack).map(layer => panel(board, view, layer, nets, route))}</svg>
 
     """
@@ -107,7 +107,7 @@ table own_clearances_note(count: Size) -> Text {
   else => " ({count} nets have their own)"
 }
 
-fn heading(clearance: Length, own_clearances: Size, nets: [Coverage]) -> Html {
+fn heading(default_clearance: Length, own_clearances: Size, nets: [Coverage]) -> Html {
   shorts = nets.count(net => net.is_short_covered())
   opens = nets.count(net => net.is_open_covered())
   var legend = List<Html>(), x = margin
@@ -122,8 +122,8 @@ fn heading(clearance: Length, own_clearances: Size, nets: [Coverage]) -> Html {
 
   """
     <text x="{px(margin)}" y="44" font-size="24" font-weight="bold">Net coverage</text>
-    <text x="{px(margin)}" y="68" opacity="0.75">{shorts} of {nets.size} short-covered at a clearance of {lines.millimetres(clearance)} mm{own_clearances_note(own_clearances)}, and {opens} open-covered</text>
-    {legend}{overlay.tick(Spot { x: x + 9.0, y: 95.0 }, 9.0)}<text x="{px(x + 26.0)}" y="100">Short-covered</text>
+    <text x="{px(margin)}" y="68" opacity="0.75">{shorts} of {nets.size} short-covered at a clearance of {lines.millimetres(default_clearance)} mm{own_clearances_note(own_clearances)}, and {opens} open-covered</text>
+    {legend}{overlay.tick(PagePoint { x: x + 9.0, y: 95.0 }, 9.0)}<text x="{px(x + 26.0)}" y="100">Short-covered</text>
     {route_key(x + 160.0)}
     """
 }
@@ -174,7 +174,7 @@ fn copper(board: Board, view: View, layer: Layer, coverage: Coverage) -> Html {
 }
 
 fn line(view: View, stroke: Stroke) -> Html {
-  (from, to) = (view.spot(stroke.line.from), view.spot(stroke.line.to))
+  (from, to) = (view.point(stroke.line.from), view.point(stroke.line.to))
   """
     <line x1="{px(from.x)}" y1="{px(from.y)}" x2="{px(to.x)}" y2="{px(to.y)}" stroke-width="{px(view.pixels(2 * stroke.radius))}"/>
 
@@ -183,7 +183,7 @@ fn line(view: View, stroke: Stroke) -> Html {
 
 // A via is a ring in its traces' colour, around a dark hole. Its outer edge is the copper's.
 fn ring(view: View, via: Stroke) -> Html {
-  (centre, radius) = (view.spot(via.line.from), view.pixels(via.radius))
+  (centre, radius) = (view.point(via.line.from), view.pixels(via.radius))
   """
     <circle class="via" cx="{px(centre.x)}" cy="{px(centre.y)}" r="{px(0.7 * radius)}" stroke-width="{px(0.6 * radius)}" fill="{css(palette.page)}"/>
 

@@ -8,11 +8,12 @@ const padding = 40.0  // between the copper and the edge of the board's panel
 const max_copper_width = page_width - 2.0 * (margin + padding)
 const max_copper_height = 900.0
 
-pub data Spot { x: F64, y: F64 }
+// A place on the page, in pixels.
+pub data PagePoint { x: F64, y: F64 }
 
 // Where a pad is on the page. An oval pad lies along an axis, so it's a rectangle with round
 // corners.
-pub data Frame { centre: Spot, width: F64, height: F64, corner_radius: F64 }
+pub data Frame { centre: PagePoint, width: F64, height: F64, corner_radius: F64 }
 
 pub fn Frame.short_side(self) -> F64 { min(@width, @height) }
 
@@ -42,23 +43,23 @@ pub fn View.new(board: Board, top: F64) -> View {
 
 pub fn View.height(self) -> F64 { @pixels(@extent.top - @extent.bottom) + 2.0 * padding }
 pub fn View.pixels(self, length: Int) -> F64 { F64(length) * @pixels_per_unit }
-pub fn View.spot(self, point: Point) -> Spot { @spot_at(point.x, point.y) }
+pub fn View.point(self, point: Point) -> PagePoint { @point_at(point.x, point.y) }
 
 pub fn View.frame(self, pad: Shape) -> Frame {
   bounds = pad.bounds()
-  corner = @spot_at(bounds.left, bounds.top)
+  corner = @point_at(bounds.left, bounds.top)
   (width, height) = (@pixels(bounds.right - bounds.left), @pixels(bounds.top - bounds.bottom))
   Frame {
-    centre: Spot { x: corner.x + width / 2.0, y: corner.y + height / 2.0 },
+    centre: PagePoint { x: corner.x + width / 2.0, y: corner.y + height / 2.0 },
     width,
     height,
     corner_radius: if pad is :stroke(stroke) { @pixels(stroke.radius) } else { 0.0 },
   }
 }
 
-fn View.spot_at(self, x: Int, y: Int) -> Spot {
+fn View.point_at(self, x: Int, y: Int) -> PagePoint {
   left = (page_width - @pixels(@extent.right - @extent.left)) / 2.0
-  Spot { x: left + @pixels(x - @extent.left), y: @top + padding + @pixels(@extent.top - y) }
+  PagePoint { x: left + @pixels(x - @extent.left), y: @top + padding + @pixels(@extent.top - y) }
 }
 
 // Three decimals keep the copper sharp when a large board is zoomed in on.
