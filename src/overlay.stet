@@ -41,51 +41,85 @@ fn choose_stops(board: Board, layer: Layer, pads: [PadId]) -> List<Size> {
   stops
 }
 
-// Joins the layer's own stops. Their numbers, colours and sizes come from the whole route.
-pub fn route(board: Board, view: View, layer: Layer, pads: [PadId]) -> Html {
+// The route's parts are measured in widths of its line.
+const dot_radius = 2.0
+const dot_rim = 0.5  // Half of it lies outside the radius.
+const line_edge = 2.0
+const arrowhead_width = 4.4
+const widest_part = max(2.0 * dot_radius + dot_rim, max(line_edge, arrowhead_width))
+
+// No part may be wider than this share of its pad's shorter side, so that it never hides the pad.
+const max_share_of_pad = 0.5
+
+// In pixels, this is enough to keep that true once `px` has rounded the part and the pad.
+const rounding_allowance = 0.005
+
+fn widest_line(pad: Frame) -> F64 {
+  max(pad.short_side() - rounding_allowance, 0.0) / (widest_part / max_share_of_pad)
+}
+
+// Where its pads leave room, the line has one width, which suits the route's median pad.
+const lines_per_median_pad = 10.0
+const max_line_width = 2.0  // in pixels
+
+fn usual_line_width(pads: [Frame]) -> F64 {
+  sides = pads.map(pad => pad.short_side()).sorted_by(side => side)
+  min(sides[sides.size / 2] / lines_per_median_pad, max_line_width)
+}
+
+data Stop { number: Int, pad: PadId, centre: PagePoint, colour: Text, line_width: F64 }
+
+// The layer's own stops. Their numbers, colours and sizes come from the whole route.
+fn place_stops(board: Board, view: View, layer: Layer, pads: [PadId]) -> List<Stop> {
   chosen = choose_stops(board, layer, pads)
-  if chosen.is_empty() { return "" }
+  if chosen.is_empty() { return [] }
 
   frames = pads.map(pad => pad_frame(board, view, pad))
-  sides = frames.map(frame => frame.short_side()).sorted_by(side => side)
-  usual_width = min(sides[sides.size / 2] / 10.0, 2.0)
-  widths = frames.map(frame => min(usual_width, widest_line(frame)))
+  usual_width = usual_line_width(frames)
+  chosen.map(index => Stop {
+    number: index + 1,
+    pad: pads[index],
+    centre: frames[index].centre,
+    colour: css(route_colour(F64(index) / F64(pads.size))),
+    line_width: min(usual_width, widest_line(frames[index])),
+  })
+}
 
-  var hops = List<Html>(), stops = List<Html>()
-  for at, index in chosen {
-    (frame, width) = (frames[index], widths[index])
-    colour = css(route_colour(F64(index) / F64(frames.size)))
-    if at > 0 and frames[chosen[at - 1]].centre != frame.centre {
-      previous = chosen[at - 1]
-      hops.push(hop(frames[previous].centre, frame.centre, colour, min(widths[previous], width)))
-    }
+// Joins the layer's own stops.
+pub fn route(board: Board, view: View, layer: Layer, pads: [PadId]) -> Html {
+  stops = place_stops(board, view, layer, pads)
+  if stops.is_empty() { return "" }
 
-    stops.push("""
-      <circle class="stop" cx="{px(frame.centre.x)}" cy="{px(frame.centre.y)}" r="{px(2.0 * width)}" stroke-width="{px(width / 2.0)}" fill="{colour}"><title>Stop {index + 1}: {board.pads.at(pads[index]).name}</title></circle>
-
-      """)
-  }
-
+  hops = List.filled_by(stops.size - 1, at => hop(stops[at], stops[at + 1]))
   """
     <g class="route"><g pointer-events="none">
     {hops}</g><g stroke="{css(palette.page)}">
-    {stops}</g></g>
+    {stops.map(stop => dot(board, stop))}</g></g>
 
     """
 }
 
-// A dot with its rim is 4.5 lines wide, and an arrowhead 4.4. Neither may be more than half as wide
-// as the pad, even once `px` has rounded them all.
-fn widest_line(pad: Frame) -> F64 { max(pad.short_side() - 0.005, 0.0) / 9.0 }
+fn dot(board: Board, stop: Stop) -> Html {
+  """
+    <circle class="stop" cx="{px(stop.centre.x)}" cy="{px(stop.centre.y)}" r="{px(dot_radius * stop.line_width)}" stroke-width="{px(dot_rim * stop.line_width)}" fill="{stop.colour}"><title>Stop {stop.number}: {board.pads.at(stop.pad).name}</title></circle>
+
+    """
+}
+
+const arrowhead: Text = "M3 0L-2 {px(arrowhead_width / 2.0)}V-{px(arrowhead_width / 2.0)}Z"
 
 // A line with an arrowhead halfway along it. Its dark edge shows up on bright copper.
-fn hop(from: PagePoint, to: PagePoint, colour: Str, width: F64) -> Html {
+fn hop(previous: Stop, next: Stop) -> Html {
+  (from, to) = (previous.centre, next.centre)
+  if from == to { return "" }
+
+  width = min(previous.line_width, next.line_width)
   degrees = (to.y - from.y).atan2(to.x - from.x).to_degrees()
   path = "M{px(from.x)} {px(from.y)}L{px(to.x)} {px(to.y)}"
   """
-    <path d="{path}" stroke="{css(palette.page)}" stroke-width="{px(2.0 * width)}" opacity="0.5"/>
-    <path class="hop" d="{path}" stroke="{colour}" stroke-width="{px(width)}"/>
-    <path d="M3 0L-2 2.2V-2.2Z" fill="{colour}" transform="translate({px((from.x + to.x) / 2.0)} {px((from.y + to.y) / 2.0)}) rotate({px(degrees)}) scale({px(width)})"/>
+    <path d="{path}" stroke="{css(palette.page)}" stroke-width="{px(line_edge * width)}" opacity="0.5"/>
+    <path class="hop" d="{path}" stroke="{next.colour}" stroke-width="{px(width)}"/>
+    <path d="{arrowhead}" fill="{next.colour}" transform="translate({px((from.x + to.x) / 2.0)} {px((from.y + to.y) / 2.0)}) rotate({px(degrees)}) scale({px(width)})"/>
 
     """
 }
@@ -176,6 +210,15 @@ fn draw_mark(board: Board, view: View, mark: Mark) -> Html {
     """
 }
 
+// In pixels. That's large enough to read, so a larger tick would only hide more copper.
+pub const max_tick_radius = 9.0
+
+// A tick's radius is at most these shares of its pad's sides. Under half of the shorter side lets
+// it fit, with some of the pad's colour left beside it. A quarter of the longer side keeps it in
+// one half of the pad, so that it doesn't cover the centre, where the route's dot is.
+const tick_share_of_short_side = 0.42
+const tick_share_of_long_side = 0.25
+
 // A tick stays on its own copper, so that it can't be taken for another net's.
 pub fn tick_on(board: Board, view: View, target: Ticked) -> Html {
   match target {
@@ -183,7 +226,7 @@ pub fn tick_on(board: Board, view: View, target: Ticked) -> Html {
     :track(track) => {
       Track { stroke, is_via, .. } = board.tracks.at(track)
       if is_via { return corner_tick(view.frame(:stroke(stroke))) }
-      tick(view.point(stroke.line.from), min(view.pixels(stroke.radius), 9.0))
+      tick(view.point(stroke.line.from), min(view.pixels(stroke.radius), max_tick_radius))
     }
   }
 }
@@ -191,7 +234,11 @@ pub fn tick_on(board: Board, view: View, target: Ticked) -> Html {
 // The tick goes as far up and right as the pad's edge allows, away from the route's dot.
 fn corner_tick(frame: Frame) -> Html {
   Frame { centre, width, height, corner_radius } = frame
-  radius = min(min(0.42 * frame.short_side(), 0.25 * max(width, height)), 9.0)
+  fitting =
+    min(tick_share_of_short_side * frame.short_side(), tick_share_of_long_side * max(width, height))
+  radius = min(fitting, max_tick_radius)
+
+  // A corner that's rounder than the tick pushes it in along the diagonal.
   inset = radius + max(corner_radius - radius, 0.0) * (1.0 - (0.5).sqrt())
   tick(PagePoint { x: centre.x + width / 2.0 - inset, y: centre.y - height / 2.0 + inset }, radius)
 }
