@@ -4,21 +4,22 @@ import ./board { Board, PadId, TrackId }
 import ./coverage { Coverage }
 import ./geometry { Length, Shape, Stroke }
 import ./layers { Layer, layers_of }
+import ./legend { legend, tick_key }
 import ./overlay
-import ./palette { Grade, css, grade }
-import ./view { Frame, PagePoint, View, margin, page_width, px }
+import ./palette { css, grade }
+import ./view { Frame, View, margin, page_width, px }
 import ./lines
 
 const board_top = 120.0
 const title_height = 40.0  // above each layer's panel
 
 pub fn picture(board: Board, default_clearance: Length, nets: [Coverage], route: [PadId]) -> Text {
-  // A tick is only drawn on a short-covered net's copper, apart from the one in the heading.
+  // A tick is only drawn on a short-covered net's copper, apart from the one in the legend.
   claim before overlay.tick_on(_, _, target) {
     any net in nets { net.is_short_covered() and target.is_on(board, net.net) }
   }
 
-  claim never uses overlay.tick except [overlay.tick_on, heading]
+  claim never uses overlay.tick except [overlay.tick_on, tick_key]
 
   claim every wanted in layers_of(board.stack) { panel(layer: wanted, nets: nets) called }
 
@@ -29,6 +30,7 @@ pub fn picture(board: Board, default_clearance: Length, nets: [Coverage], route:
     <svg xmlns="http://www.w3.org/2000/svg" width="{width}" height="{height}" viewBox="0 0 {width} {height}" font-family="sans-serif" font-size="14" fill="{css(palette.ink)}" stroke-linecap="round" stroke-linejoin="round">
     <rect width="{width}" height="{height}" fill="{css(palette.page)}"/>
     {heading(default_clearance, board.own_clearances.size, nets)}
+    {legend(nets)}
     {layers_of(board.stack).map(layer => panel(board, view, layer, nets, route))}</svg>
 
     """
@@ -110,33 +112,10 @@ table own_clearances_note(count: Size) -> Text {
 fn heading(default_clearance: Length, own_clearances: Size, nets: [Coverage]) -> Html {
   shorts = nets.count(net => net.is_short_covered())
   opens = nets.count(net => net.is_open_covered())
-  var legend = List<Html>(), x = margin
-  for kind in Grade.all {
-    label = "{kind.title} ({nets.count(net => grade(net) == kind)})"
-    legend.push("""
-      <rect x="{px(x)}" y="88" width="22" height="14" rx="3" fill="{css(kind.pad_colour())}"/><text x="{px(x + 30.0)}" y="100">{label}</text>
-
-      """)
-    x += 50.0 + 7.5 * F64(label.size)
-  }
-
   """
     <text x="{px(margin)}" y="44" font-size="24" font-weight="bold">Net coverage</text>
     <text x="{px(margin)}" y="68" opacity="0.75">{shorts} of {nets.size} short-covered at a clearance of {lines.millimetres(default_clearance)} mm{own_clearances_note(own_clearances)}, and {opens} open-covered</text>
-    {legend}{overlay.tick(PagePoint { x: x + 9.0, y: 95.0 }, 9.0)}<text x="{px(x + 26.0)}" y="100">Short-covered</text>
-    {route_key(x + 160.0)}
     """
-}
-
-fn route_key(x: F64) -> Html {
-  dots = List.filled_by(4, step => route_dot(x + 10.0 * F64(step), F64(step) / 3.0))
-  """
-    {dots}<text x="{px(x + 44.0)}" y="100">Probe route</text>
-    """
-}
-
-fn route_dot(x: F64, progress: F64) -> Html {
-  "<circle cx='{px(x)}' cy='95' r='4' fill='{css(palette.route_colour(progress))}'/>"
 }
 
 // A net's copper on the layer, with a title that a browser shows when the pointer is over it.
