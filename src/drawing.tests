@@ -1,67 +1,128 @@
-// Reads a panel's SVG back, to tell what a person would see at a spot. It calls none of the
-// program's code.
+// Reads an SVG back, to tell what a person would see at a point. It calls none of the program's
+// code, and doesn't depend on line breaks or the order of attributes.
 
-// An element with its attributes, including those that it inherits. Its own title, or else its
-// group's, is the attribute `title`.
-pub data Element { tag: Text, attributes: Map<Text, Text> }
+// A title counts as the attribute `title`. Text is kept as it's written, with its escapes.
+pub data Element {
+  tag: Text,
+  own: Map<Text, Text> = Map(),
+  inherited: Map<Text, Text> = Map(),  // from the groups that it's in
+  content: Text = "",
+  children: List<Element> = [],
+}
 
-// Returns the elements in the order that they're painted. A tick is one element.
-pub fn read_drawing(svg: Str) -> List<Element> {
-  var groups = List<Element>(), painted = List<Element>(), previous = ""
+// Returns the outermost element.
+pub fn read_drawing(svg: Str) -> Element {
+  var open = List<Element>()
   for part in svg.split('<') {
-    (head, text) = part.cut('>')
-    (tag, rest) = head.cut(' ')
-    var element = Element { tag, attributes: groups.last()?.attributes else Map() }
-    is_in_tick = element.has("class", "tick")
-    for pair in (rest else "").split('"').list().chunks(2) {
-      if pair is [key, value] { element.attributes[key.trim().trim_suffix("=")] = value }
-    }
-
-    match tag {
-      "g" => {
-        if element.has("class", "tick") { painted.push(element) }
-        groups.push(element)
+    (head, some(content)) = part.cut('>') else continue
+    if not head.starts_with("/") { open.push(read_element(head, content, open.last())) }
+    if head.starts_with("/") or head.ends_with("/") {
+      closed = open.pop() else panic("an element is opened before it's closed")
+      edit parent = open.last() else return closed
+      if closed.tag == "title" {
+        parent.own["title"] = closed.content
+      } else {
+        parent.children.push(closed)
       }
-      "/g" => { _ = groups.pop() }
-      "title" => {
-        edit owners = if previous == "g" { groups } else { painted }
-        owners[owners.size - 1].attributes["title"] = text else ""
-      }
-      "rect" | "line" | "circle" | "path" | "text" => if not is_in_tick { painted.push(element) }
-      else => {}
     }
-
-    previous = tag
   }
 
-  painted
+  panic("every element is closed")
 }
 
-pub fn Element.has(self, key: Str, value: Str) -> Bool { @attributes.get(key) == value }
+const quotes = ascii_set("\"'")
 
-pub fn Element.text(self, key: Str) -> Str {
-  @attributes.get(key) else panic("the {@tag} has no {key}")
+fn read_element(head: Str, content: Str, parent: read Element?) -> Element {
+  (tag, attributes) = head.cut(' ')
+  var element = Element { tag, content: if tag is "text" | "title" { content } else { "" } }
+  for pair in (attributes else "").split_in(quotes).chunks(2) {
+    if pair is [key, value] { element.own[key.trim().trim_suffix("=")] = value }
+  }
+
+  if parent is some(group) and group.tag == "g" {
+    element.inherited = group.inherited
+    for key, value in group.own { element.inherited[key] = value }
+  }
+
+  element
 }
+
+// Each layer's panel, top first. The one panel of a board without layers is all that follows the
+// legend.
+pub fn Element.panels(self) -> List<Element> {
+  start = @children.find_where(child => child.is_laminate() or child.has("class", "layer"))
+    else panic("there's a panel")
+  rest = copy @children[start..]
+  if rest[0].is_laminate() { [Element { tag: "g", children: rest }] } else { rest }
+}
+
+// The outermost elements of this class inside this one, in order.
+pub fn Element.all(self, class: Str) -> List<Element> {
+  @children.flat_map(child => if child.own.get("class") == class {
+    [child]
+  } else {
+    child.all(class)
+  })
+}
+
+// All that's painted inside this element, in order. A tick is one element.
+fn Element.painted(self) -> List<Element> {
+  if @tag is not "svg" | "g" or @has("class", "tick") { return [self] }
+  @children.flat_map(child => child.painted())
+}
+
+// What's painted over a panel's laminate, in order.
+pub fn Element.over_laminate(self) -> List<Element> {
+  painted = @painted()
+  laminate = painted.find_where(element => element.is_laminate()) else panic("it's a panel")
+  copy painted[laminate + 1..]
+}
+
+fn Element.is_laminate(self) -> Bool { @tag == "rect" and @has("fill", "#1b252d") }
+
+fn Element.get(self, key: Str) -> read Text? { @own.get(key) else @inherited.get(key) }
+
+pub fn Element.has(self, key: Str, value: Str) -> Bool { @get(key) == value }
+
+pub fn Element.text(self, key: Str) -> Str { @get(key) else panic("the {@tag} has no {key}") }
 
 const delimiters = ascii_set("ML ()")
 
-pub fn Element.numbers(self, key: Str) -> List<F64> {
+fn Element.numbers(self, key: Str) -> List<F64> {
   @text(key).split_in(delimiters).filter_map(word => word.to_float())
 }
 
 pub fn Element.number(self, key: Str) -> F64 { @numbers(key)[0] }
+
+pub data Tick { x: F64, y: F64, radius: F64 }
+
+pub fn Element.as_tick(self) -> Tick {
+  [x, y, radius] = @numbers("transform") else panic("a tick has a place and a size")
+  Tick { x, y, radius }
+}
+
+pub fn Element.ticks(self) -> List<Tick> { @all("tick").map(tick => tick.as_tick()) }
+
+pub data Arrowhead { x: F64, y: F64, degrees: F64, scale: F64 }
+
+pub fn Element.is_arrowhead(self) -> Bool { @has("d", "M3 0L-2 2.2V-2.2Z") }
+
+pub fn Element.as_arrowhead(self) -> Arrowhead {
+  [x, y, degrees, scale] = @numbers("transform") else panic("an arrowhead is moved and scaled")
+  Arrowhead { x, y, degrees, scale }
+}
 
 pub fn Element.is_copper(self) -> Bool { @has("class", "net") or @has("class", "via") }
 
 // A stop's dot or a via, with its rim.
 pub fn Element.outer_radius(self) -> F64 { @number("r") + @number("stroke-width") / 2.0 }
 
-// How far the spot is inside the element's edge, in pixels. It's negative for a spot that's
+// How far the point is inside the element's edge, in pixels. It's negative for a point that's
 // outside. An arrowhead counts as the circle around it, and a label covers nothing.
 pub fn Element.depth(self, x: F64, y: F64) -> F64 {
   match @tag {
     "rect" => {
-      corner = if @attributes.has("rx") { @number("rx") } else { 0.0 }
+      corner = if @own.has("rx") { @number("rx") } else { 0.0 }
       (half_width, half_height) = (@number("width") / 2.0, @number("height") / 2.0)
       across = (x - @number("x") - half_width).abs() - half_width + corner
       up = (y - @number("y") - half_height).abs() - half_height + corner
@@ -70,14 +131,14 @@ pub fn Element.depth(self, x: F64, y: F64) -> F64 {
     "circle" => @outer_radius() - (x - @number("cx")).hypot(y - @number("cy"))
     "line" => @number("stroke-width") / 2.0
       - distance(["x1", "y1", "x2", "y2"].map(key => @number(key)), x, y)
-    "path" if @text("d").starts_with("M3 0L-2") => {
-      [at_x, at_y, _, scale] = @numbers("transform") else panic("an arrowhead is moved and scaled")
-      3.0 * scale - (x - at_x).hypot(y - at_y)
+    "path" if @is_arrowhead() => {
+      head = @as_arrowhead()
+      3.0 * head.scale - (x - head.x).hypot(y - head.y)
     }
     "path" => @number("stroke-width") / 2.0 - distance(@numbers("d"), x, y)
     "g" => {
-      [at_x, at_y, radius] = @numbers("transform") else panic("a tick has a place and a size")
-      radius - (x - at_x).hypot(y - at_y)
+      tick = @as_tick()
+      tick.radius - (x - tick.x).hypot(y - tick.y)
     }
     else => -1.0
   }
@@ -91,7 +152,7 @@ fn distance(ends: [F64], x: F64, y: F64) -> F64 {
   (x - x1 - share * dx).hypot(y - y1 - share * dy)
 }
 
-// The element that's on top at the spot.
+// The element that's on top at the point.
 pub fn shown_at(painted: [Element], x: F64, y: F64) -> read Element? {
   painted.last_where(element => element.depth(x, y) >= 0.0)
 }

@@ -1,4 +1,4 @@
-import ./drawing { Element, read_drawing, shown_at }
+import ./drawing { Element, Tick, read_drawing, shown_at }
 import ./fixtures { Assessed, assess_files, assess_job, net_tie, small_pads, small_pads_route }
 import ./model { Blob, Job, Sample }
 
@@ -259,7 +259,7 @@ test "a panel labels just the nets that have pads on its layer" (sample: Sample)
   }
 }
 
-// How far the spot is inside the blob's edge, in pixels. It's negative for a spot that's outside.
+// How far the point is inside the blob's edge, in pixels. It's negative for a point that's outside.
 fn Page.depth(self, blob: Blob, x: F64, y: F64) -> F64 {
   across = (x - @x(blob.x)).abs() - @length(blob.half_width)
   up = (y - @y(blob.y)).abs() - @length(blob.half_height)
@@ -382,12 +382,10 @@ test "a net with no pads has one tick, in the highest panel of its first trace o
   expect panels(svg).map(drawn => drawn.count(`class="tick"`)) == ticks
 }
 
-// What's painted on the first panel's laminate.
+// What's painted over the laminate of a board without layers.
 fn painted_on(svg: Str) -> List<Element> {
-  painted = read_drawing(svg)
-  laminate =
-    painted.find_where(element => element.has("fill", "#1b252d")) else panic("there's a panel")
-  copy painted[laminate + 1..]
+  [panel] = read_drawing(svg).panels() else panic("there's one panel")
+  panel.over_laminate()
 }
 
 // The net's first piece of copper.
@@ -460,14 +458,13 @@ test "a line and its arrowhead are at most half as wide as either of their pads"
   for at, room in rooms {
     [edge, line, arrowhead] = parts[3 * at..3 * at + 3] else panic("a hop has three parts")
     expect line.number("stroke-width") <= edge.number("stroke-width") <= room
-    expect arrowhead.has("d", "M3 0L-2 2.2V-2.2Z")
-      and 4.4 * arrowhead.numbers("transform")[3] <= room
+    expect arrowhead.is_arrowhead() and 4.4 * arrowhead.as_arrowhead().scale <= room
   }
 }
 
 test "the pointer passes through all that's over the copper but dots and ticks" (sample: Sample) {
-  for drawn in panels(draw_job(sample.job())) {
-    for element in painted_on(drawn) {
+  for panel in read_drawing(draw_job(sample.job())).panels() {
+    for element in panel.over_laminate() {
       takes_pointer =
         element.is_copper() or element.has("class", "stop") or element.has("class", "tick")
       expect element.has("pointer-events", "none") == not takes_pointer
@@ -478,14 +475,14 @@ test "the pointer passes through all that's over the copper but dots and ticks" 
 test "in a net tie, the covered net's tick shows on green" {
   painted = painted_on(draw(net_tie, route: "a b", log: "a b", clearance: "0.5"))
   [tick] = painted.filter(element => element.has("class", "tick")) else panic("there's one tick")
-  [x, y, _] = tick.numbers("transform") else panic("a tick has a place and a size")
+  Tick { x, y, .. } = tick.as_tick()
   copper = painted.filter(element => element.is_copper())
   expect shown_at(copper, x, y)?.text("fill") == Look.both.pad
 }
 
-// A tick's centre, and twelve spots that are inside its edge by as much as the SVG's rounding.
-fn spots_of(tick: Element) -> List<(F64, F64)> {
-  [x, y, radius] = tick.numbers("transform") else panic("a tick has a place and a size")
+// A tick's centre, and twelve points that are inside its edge by as much as the SVG's rounding.
+fn points_of(tick: Tick) -> List<(F64, F64)> {
+  Tick { x, y, radius } = tick
   [(x, y)] + List.filled_by(12, hour => {
     angle = (30.0 * F64(hour)).to_radians()
     (x + (radius - 0.003) * angle.cos(), y + (radius - 0.003) * angle.sin())
@@ -496,11 +493,10 @@ fn spots_of(tick: Element) -> List<(F64, F64)> {
 test "all of each tick is on copper that's shown as short-covered" (sample: Sample) {
   job = sample.job().measuring_only(each(model.Name.all))
   covered = job.nets().filter(net => job.is_short_covered(net))
-  for drawn in panels(draw_job(job)) {
-    painted = painted_on(drawn)
-    copper = painted.filter(element => element.is_copper())
-    for tick in painted.filter(element => element.has("class", "tick")) {
-      for (x, y) in spots_of(tick) {
+  for panel in read_drawing(draw_job(job)).panels() {
+    copper = panel.over_laminate().filter(element => element.is_copper())
+    for tick in panel.ticks() {
+      for (x, y) in points_of(tick) {
         top = shown_at(copper, x, y) else panic("a tick is on copper")
         expect covered.any(net => top.text("title").starts_with("{net.name}:"))
       }
