@@ -47,6 +47,9 @@ fn read_element(head: Str, content: Str, parent: read Element?) -> Element {
   element
 }
 
+// Just what's written in the element itself, to compare with one that's read from a test's text.
+pub fn Element.alone(self) -> Element { Element { tag: @tag, own: @own, content: @content } }
+
 // Each layer's panel, top first. The one panel of a board without layers is all that follows the
 // legend.
 pub fn Element.panels(self) -> List<Element> {
@@ -71,6 +74,10 @@ fn Element.painted(self) -> List<Element> {
   @children.flat_map(child => child.painted())
 }
 
+pub fn Element.texts(self) -> List<Text> {
+  @painted().filter(element => element.tag == "text").map(element => element.content)
+}
+
 // What's painted over a panel's laminate, in order.
 pub fn Element.over_laminate(self) -> List<Element> {
   painted = @painted()
@@ -93,6 +100,18 @@ fn Element.numbers(self, key: Str) -> List<F64> {
 }
 
 pub fn Element.number(self, key: Str) -> F64 { @numbers(key)[0] }
+
+// The numbers that place and size a piece of copper.
+pub fn Element.measures(self) -> List<F64> {
+  keys = match @tag {
+    "rect" => "x y width height rx"
+    "line" => "x1 y1 x2 y2 stroke-width"
+    "circle" => "cx cy r stroke-width"
+    else => panic("copper isn't drawn as a {@tag}")
+  }
+
+  keys.words().map(key => @number(key))
+}
 
 pub data Tick { x: F64, y: F64, radius: F64 }
 

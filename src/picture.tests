@@ -6,21 +6,16 @@ fn svg_of(run: Assessed) -> Text {
   picture(run.board, run.default_clearance, run.nets, run.route)
 }
 
-fn draw(board: Str, route: Str = "", log: Str = "", clearance: Str = "0.2") -> Text {
-  svg_of(assess_files(board, route, log, clearance))
+fn draw(board: Str, route: Str = "", log: Str = "", clearance: Str = "0.2") -> Element {
+  read_drawing(svg_of(assess_files(board, route, log, clearance)))
 }
 
-fn draw_job(job: Job) -> Text { svg_of(assess_job(job)) }
+fn draw_job(job: Job) -> Element { read_drawing(svg_of(assess_job(job))) }
 
-// Each layer's part of the SVG, top first. A board that's one plane has a single part.
-fn panels(svg: Str) -> List<Text> {
-  parts = svg.split_text(`<g class="layer"`).map(part => "{part}")
-  if parts.size == 1 { parts } else { copy parts[1..] }
-}
-
-// Returns the lines of the SVG that start with the prefix.
-fn elements(svg: Str, prefix: Str) -> List<Text> {
-  svg.lines().filter(line => line.starts_with(prefix)).map(line => "{line}")
+// What's painted over the laminate of a board without layers.
+fn painted_on(drawing: Element) -> List<Element> {
+  [panel] = drawing.panels() else panic("there's one panel")
+  panel.over_laminate()
 }
 
 // The copper is 10.6 by 4 mm, so a millimetre is 100 pixels, and (0, 0) is at (70, 560).
@@ -31,10 +26,11 @@ const corners = """
   """
 
 test "copper is drawn to scale, with y pointing up" {
-  svg = draw(corners)
-  expect svg.contains(`<rect x="70" y="460" width="200" height="100" rx="0"`)
-  expect svg.contains(`<rect x="1030" y="160" width="100" height="200" rx="50"`)
-  expect svg.contains(`<line x1="170" y1="510" x2="570" y2="260" stroke-width="20"`)
+  expect draw(corners).all("net").flat_map(net => net.children).map(piece => piece.alone()) == [
+    read_drawing(`<line x1="170" y1="510" x2="570" y2="260" stroke-width="20"/>`),
+    read_drawing(`<rect x="70" y="460" width="200" height="100" rx="0" stroke="none"/>`),
+    read_drawing(`<rect x="1030" y="160" width="100" height="200" rx="50" stroke="none"/>`),
+  ]
 }
 
 table Look | pad: Str  | trace: Str | title: Str {
@@ -55,17 +51,18 @@ fn look_of(job: Job, net: model.Name) -> Look {
 
 test "each net has the colour of its coverage in the model" (sample: Sample) {
   job = sample.job()
-  for layer, drawn in panels(draw_job(job)) {
-    expect elements(drawn, `<g class="net"`) == job.nets_on(layer).map(net => {
+  for layer, panel in draw_job(job).panels() {
+    expect panel.all("net").map(group => group.alone()) == job.nets_on(layer).map(net => {
       look = look_of(job, net)
-      "<g class=\"net\" fill=\"{look.pad}\" stroke=\"{look.trace}\"><title>{net.name}: {look.title}</title>"
+      title = "<title>{net.name}: {look.title}</title>"
+      read_drawing("<g class='net' fill='{look.pad}' stroke='{look.trace}'>{title}</g>")
     })
   }
 }
 
 test "the heading and the legend count the nets as the model does" (sample: Sample) {
   job = sample.job()
-  (svg, nets) = (draw_job(job), job.nets())
+  (drawing, nets) = (draw_job(job), job.nets())
   (shorts, opens) =
     (nets.count(net => job.is_short_covered(net)), nets.count(net => job.is_open_covered(net)))
   millimetres = (F64(job.clearance) / 10.0).to_fixed(1).without_trailing_zeros()
@@ -76,12 +73,13 @@ test "the heading and the legend count the nets as the model does" (sample: Samp
     " (3 nets have their own)",
     " (4 nets have their own)",
   ][job.own_clearances().size]
-  expect svg.contains(
-    ">{shorts} of {nets.size} short-covered at a clearance of {millimetres} mm{own}, and {opens} open-covered<"
+  expect drawing.texts().has(
+    "{shorts} of {nets.size} short-covered at a clearance of {millimetres} mm{own}, and {opens} open-covered"
   )
   for look in Look.all {
-    label = ">{look.title} ({nets.count(net => look_of(job, net) == look)})<"
-    expect svg.lines().any(line => line.contains(label) and line.contains("fill=\"{look.pad}\""))
+    label = "{look.title} ({nets.count(net => look_of(job, net) == look)})"
+    at = drawing.children.find_where(child => child.content == label) else panic("it has a label")
+    expect drawing.children[at - 1].has("fill", look.pad)
   }
 }
 
@@ -91,76 +89,88 @@ test "the heading counts each net's own clearance, even one that changes nothing
     ("clearance A 0.2", " (1 net has its own)"),
     ("clearance A 0\nclearance B 1", " (2 nets have their own)"),
   )
-  expect draw("{corners}\n{own}") == draw(corners)
+  svg = svg_of(assess_files("{corners}\n{own}"))
+  expect svg == svg_of(assess_files(corners))
     .replace("of 0.2 mm, and 2 open-covered<", "of 0.2 mm{note}, and 2 open-covered<")
-  expect draw("{corners}\n{own}")
-    .contains(">2 of 2 short-covered at a clearance of 0.2 mm{note}, and")
+  expect read_drawing(svg)
+    .texts()
+    .has("2 of 2 short-covered at a clearance of 0.2 mm{note}, and 2 open-covered")
 }
 
 test "a net's name can't add markup" {
-  svg = draw("pad a <script>& round 0 0 1")
+  svg = svg_of(assess_files("pad a <script>& round 0 0 1"))
   expect svg.contains("&lt;script&gt;&amp;") and not svg.contains("<script")
 }
 
 test "an empty, tiny or huge board has a finite picture" {
-  svg = draw(each("", "pad a A round 0 0 0.000001", "trace A 0.000001 -1e6 0 1e6 0"))
+  board = each("", "pad a A round 0 0 0.000001", "trace A 0.000001 -1e6 0 1e6 0")
+  svg = svg_of(assess_files(board))
   expect not svg.contains("NaN") and not svg.contains("inf")
 }
 
 test "the route is drawn over the copper, from pad to pad in order" {
-  svg = draw(corners, route: "b a a b")
-  expect hop_paths(svg) == ["M1080 260L170 510", "M170 510L1080 260"]
-  expect elements(svg, `<circle class="stop"`).size == 4
-  expect not (svg.cut_text(`<g class="route"`).1 else panic("there's a route")).contains(
-    `class="net"`
-  )
+  [panel] = draw(corners, route: "b a a b").panels() else panic("there's one panel")
+  expect panel.all("hop").map(hop => hop.text("d")) == ["M1080 260L170 510", "M170 510L1080 260"]
+  expect panel.all("stop").size == 4
+
+  painted = panel.over_laminate()
+  start = painted.find_where(element => element.has("class", "route")) else panic("there's a route")
+  expect not painted[start..].any(element => element.is_copper())
 }
 
 test "a route of one pad has no hops, and an empty one has no stops" {
-  svg = draw(corners, route: "a")
-  expect svg.contains(`class="stop" cx="170" cy="510"`)
-  expect not svg.contains(`class="hop"`) and not svg.contains("NaN")
-  expect not draw(corners).contains(`class="stop"`)
+  svg = svg_of(assess_files(corners, route: "a"))
+  drawing = read_drawing(svg)
+  expect drawing.all("stop").map(stop => (stop.text("cx"), stop.text("cy"))) == [("170", "510")]
+  expect drawing.all("hop").is_empty() and not svg.contains("NaN")
+  expect draw(corners).all("stop").is_empty()
 }
 
 test "the marked nets are those that the model finds short-covered" (sample: Sample) {
   job = sample.job()
-  svg = draw_job(job)
+  drawing = draw_job(job)
   var ticks = 0
-  for layer, drawn in panels(svg) {
+  for layer, panel in drawing.panels() {
     covered = job.nets().filter(net => not job.ticked_on(net, layer).is_empty())
-    expect elements(drawn, `<g class="short-covered"`)
-      == covered.map(net => "<g class=\"short-covered\"><title>{net.name} is short-covered</title>")
+    expect panel.all("short-covered").map(group => group.alone()) == covered.map(
+      net => read_drawing("<g class='short-covered'><title>{net.name} is short-covered</title></g>")
+    )
     ticks += covered.sum(net => job.ticked_on(net, layer).size)
   }
 
   for net in job.nets() {
-    expect svg.contains(">{net.name} is short-covered<") == job.is_short_covered(net)
+    expect drawing.all("short-covered")
+        .any(group => group.has("title", "{net.name} is short-covered"))
+      == job.is_short_covered(net)
   }
 
   // There's one more in the legend.
-  expect svg.count(`class="tick"`) == ticks + 1
+  expect drawing.ticks().size == ticks + 1
 }
 
+// The first short-covered net's first tick.
+fn first_mark(drawing: Element) -> Tick { drawing.all("short-covered")[0].ticks()[0] }
+
 test "a tick is inside its pad" {
-  expect draw(corners).contains(`class="tick" transform="translate(261 469) scale(9)"`)
+  expect first_mark(draw(corners)) == Tick { x: 261.0, y: 469.0, radius: 9.0 }
 }
 
 test "a short-covered net with no pads is marked on its trace" {
-  expect draw("trace A 0.2 0 0 10.4 0").contains(`class="tick" transform="translate(80 170)`)
+  tick = first_mark(draw("trace A 0.2 0 0 10.4 0"))
+  expect tick.x == 80.0 and tick.y == 170.0
 }
 
 test "a via is a ring, which is drawn over its net's pad" {
-  svg = draw(corners + "\nvia A 1 0.5 0.6")
-  expect members(svg, `<g class="net"`)[0][1..] == [
-    `<rect x="70" y="460" width="200" height="100" rx="0" stroke="none"/>`,
-    `<circle class="via" cx="170" cy="510" r="21" stroke-width="18" fill="#0f1419"/>`,
+  net = draw(corners + "\nvia A 1 0.5 0.6").all("net")[0]
+  expect net.children[1..].map(piece => piece.alone()) == [
+    read_drawing(`<rect x="70" y="460" width="200" height="100" rx="0" stroke="none"/>`),
+    read_drawing(`<circle class="via" cx="170" cy="510" r="21" stroke-width="18" fill="#0f1419"/>`),
   ]
 }
 
 test "each net is named once on the board" {
-  svg = draw(corners + "\npad a2 A round 5 3 0.5")
-  expect svg.count(">A</text>") == 1 and svg.count(">B</text>") == 1
+  texts = draw(corners + "\npad a2 A round 5 3 0.5").texts()
+  expect texts.count(text => text == "A") == 1 and texts.count(text => text == "B") == 1
 }
 
 // Where the model's lengths belong on the page. The copper is centred, and is 1060 pixels wide or
@@ -198,39 +208,17 @@ fn Page.ring(self, via: Blob) -> List<F64> {
   [@x(via.x), @y(via.y), 0.7 * @length(via.radius), 0.6 * @length(via.radius)]
 }
 
-const delimiters = ascii_set("\" ()")
-
-// The numbers in an element's attributes.
-fn numbers(element: Str) -> List<F64> {
-  element.split_in(delimiters).filter_map(word => word.to_float())
-}
-
 // The SVG has three decimals.
-fn starts_near(found: [F64], wanted: [F64]) -> Bool {
-  found.size >= wanted.size and every at, number in wanted { (found[at] - number).abs() < 0.001 }
-}
-
-// Returns the elements inside each group that starts with the prefix.
-fn members(svg: Str, prefix: Str) -> List<List<Text>> {
-  var groups = List<List<Text>>(), is_inside = false
-  for line in svg.lines() {
-    if line == "</g>" { is_inside = false }
-    if is_inside { groups[groups.size - 1].push("{line}") }
-    if line.starts_with(prefix) {
-      groups.push([])
-      is_inside = true
-    }
-  }
-
-  groups
+fn are_near(found: [F64], wanted: [F64]) -> Bool {
+  found.size == wanted.size and every at, number in wanted { (found[at] - number).abs() < 0.001 }
 }
 
 test "a panel has all of its layer's copper and no other, where the model has it" (sample: Sample) {
   job = sample.job()
-  (page, drawn) = (page_of(job), panels(draw_job(job)))
-  expect drawn.size == job.layers().size
+  (page, panels) = (page_of(job), draw_job(job).panels())
+  expect panels.size == job.layers().size
   for layer in job.layers() {
-    groups = members(drawn[layer], `<g class="net"`)
+    groups = panels[layer].all("net")
     expect groups.size == job.nets_on(layer).size
     for index, net in job.nets_on(layer) {
       runs = job.runs_on(net, layer).map(
@@ -244,17 +232,17 @@ test "a panel has all of its layer's copper and no other, where the model has it
       )
       pads = job.pads_on(net, layer).map(pad => page.outline(pad))
       wanted = runs + pads + job.vias_on(net, layer).map(via => page.ring(via))
-      expect groups[index].size == wanted.size
-      for at, element in groups[index] { expect starts_near(numbers(element), wanted[at]) }
+      expect groups[index].children.size == wanted.size
+      for at, piece in groups[index].children { expect are_near(piece.measures(), wanted[at]) }
     }
   }
 }
 
 test "a panel labels just the nets that have pads on its layer" (sample: Sample) {
   job = sample.job()
-  for layer, drawn in panels(draw_job(job)) {
+  for layer, panel in draw_job(job).panels() {
     for net in job.nets() {
-      expect drawn.count(">{net.name}</text>") == min(job.pads_on(net, layer).size, 1)
+      expect panel.texts().count(text => text == net.name) == min(job.pads_on(net, layer).size, 1)
     }
   }
 }
@@ -269,36 +257,33 @@ fn Page.depth(self, blob: Blob, x: F64, y: F64) -> F64 {
 test "each tick lies wholly on the pad, trace or via that it marks" (sample: Sample) {
   job = sample.job()
   page = page_of(job)
-  for layer, drawn in panels(draw_job(job)) {
-    groups = members(drawn, `<g class="short-covered"`)
+  for layer, panel in draw_job(job).panels() {
+    groups = panel.all("short-covered")
     ticked = job.nets().map(net => job.ticked_on(net, layer)).filter(blobs => not blobs.is_empty())
     for index, marked in ticked {
-      expect groups[index].size == marked.size
+      expect groups[index].children.size == marked.size
       for at, blob in marked {
-        [x, y, radius, ..] = numbers(groups[index][at]) else panic("a tick has a place and a size")
-        expect radius > 1.0
-        expect radius < page.depth(blob, x, y) + 0.002
+        tick = groups[index].children[at].as_tick()
+        expect tick.radius > 1.0
+        expect tick.radius < page.depth(blob, tick.x, tick.y) + 0.002
       }
     }
   }
 }
 
-// The x, y and radius of the first short-covered net's first tick.
-fn first_tick(svg: Str) -> List<F64> { numbers(members(svg, `<g class="short-covered"`)[0][0]) }
-
 // A millimetre is 100 pixels, and the hole's centre is at (370, 460). Only GND is short-covered.
 test "a round pad's tick isn't on a pad that's tucked in beside it" {
-  tick = first_tick(draw("""
+  tick = first_mark(draw("""
     pad hole GND round 0 0 6
     pad a A rect 2.7 2.7 0.6 0.6
     trace B 0.2 3.2 2.7 7.5 2.7
     """))
-  expect (tick[0] - 370.0).hypot(tick[1] - 460.0) + tick[2] < 300.002
+  expect (tick.x - 370.0).hypot(tick.y - 460.0) + tick.radius < 300.002
 }
 
 // A is 5 pixels wide, and B is 1 pixel away from it.
 test "a trace's tick doesn't reach the next trace" {
-  tick = first_tick(
+  tick = first_mark(
     draw(
       """
         trace A 0.05 0 0 10.55 0
@@ -308,27 +293,28 @@ test "a trace's tick doesn't reach the next trace" {
       clearance: "0",
     )
   )
-  expect tick[2] <= 2.5
+  expect tick.radius <= 2.5
 }
 
 test "each stop of the route is on its pad, and names it" (sample: Sample) {
   job = sample.job()
-  (page, svg) = (page_of(job), draw_job(job))
-  expect svg.count(`class="stop"`) == job.route().size
-  for layer, drawn in panels(svg) {
-    stops = elements(drawn, `<circle class="stop"`)
+  (page, drawing) = (page_of(job), draw_job(job))
+  expect drawing.all("stop").size == job.route().size
+  for layer, panel in drawing.panels() {
+    stops = panel.all("stop")
     expect stops.size == job.stops_on(layer).size
     for at, (number, pad) in job.stops_on(layer) {
-      expect starts_near(numbers(stops[at]), [page.x(job.pad(pad).x), page.y(job.pad(pad).y)])
-      expect stops[at].contains("<title>Stop {number}: p{pad}</title>")
+      centre = [stops[at].number("cx"), stops[at].number("cy")]
+      expect are_near(centre, [page.x(job.pad(pad).x), page.y(job.pad(pad).y)])
+      expect stops[at].tag == "circle" and stops[at].has("title", "Stop {number}: p{pad}")
     }
   }
 }
 
 test "a hop's arrow points to the next stop" {
   board = "pad a A round 0 0 1\npad b B round 5 0 1\npad c C round 5 5 1"
-  arrows = elements(draw(board, route: "a b c a"), `<path d="M3 0`)
-  expect arrows.map(arrow => numbers(arrow.cut_text("rotate").1 else "")[0]) == [0.0, -90.0, 135.0]
+  arrows = painted_on(draw(board, route: "a b c a")).filter(element => element.is_arrowhead())
+  expect arrows.map(arrow => arrow.as_arrowhead().degrees) == [0.0, -90.0, 135.0]
 }
 
 // The copper is 10.6 by 1 mm, so a millimetre is 100 pixels, and a panel is 180 high.
@@ -341,51 +327,48 @@ const two_sides = """
   """
 
 test "the titled panels stand under one heading, top first, and fit the page" {
-  svg = draw(two_sides)
-  expect svg.count("Net coverage") == 1 and svg.count("Probe route") == 1
-  expect svg.contains(`viewBox="0 0 1200 810"`)
-  expect panels(svg).size == 3
+  drawing = draw(two_sides)
+  expect drawing.texts().count(text => text == "Net coverage") == 1
+  expect drawing.texts().count(text => text == "Probe route") == 1
+  expect drawing.has("viewBox", "0 0 1200 810")
+  expect drawing.panels().size == 3
   for layer, name in ["front", "&lt;mid&gt;", "back"] {
-    expect panels(svg)[layer].lines()[..3] == [
-      " transform=\"translate(0 {40 + 220 * layer})\">",
-      "<text x=\"30\" y=\"110\" font-size=\"18\" font-weight=\"bold\">{name}</text>",
-      `<rect x="30" y="120" width="1140" height="180" rx="12" fill="#1b252d"/>`,
+    panel = drawing.panels()[layer]
+    expect panel.alone()
+      == read_drawing("<g class='layer' transform='translate(0 {40 + 220 * layer})'/>")
+    expect panel.children[..2].map(child => child.alone()) == [
+      read_drawing("<text x='30' y='110' font-size='18' font-weight='bold'>{name}</text>"),
+      read_drawing(`<rect x="30" y="120" width="1140" height="180" rx="12" fill="#1b252d"/>`),
     ]
   }
 }
 
 test "a layer has a panel even if it's empty, or the only one" {
-  expect draw("layers only").contains(">only</text>")
-  expect panels(draw("layers top bottom")).size == 2
-}
-
-fn hop_paths(svg: Str) -> List<Text> {
-  elements(svg, `<path class="hop"`).map(hop => "{hop.split('"').get(3) else ""}")
+  expect draw("layers only").texts().has("only")
+  expect draw("layers top bottom").panels().size == 2
 }
 
 test "each panel joins its own stops, and no line runs between panels" {
-  expect panels(draw(two_sides, route: "a b c d a")).map(drawn => hop_paths(drawn))
+  panels = draw(two_sides, route: "a b c d a").panels()
+  expect panels.map(panel => panel.all("hop").map(hop => "{hop.text("d")}"))
     == [["M120 210L670 210", "M670 210L120 210"], [], ["M370 210L1080 210"]]
+}
+
+// The dots of all the panels, in the order of their titles.
+fn dots_of(job: Job) -> List<Element> {
+  draw_job(job).all("stop").map(stop => stop.alone()).sorted_by(stop => stop.text("title"))
 }
 
 test "a stop looks just as it would if the board were one plane" (sample: Sample) {
   job = sample.job()
-  flat = Job { ..job, layer_count: 0 }
-  expect elements(draw_job(job), `<circle class="stop"`).sorted()
-    == elements(draw_job(flat), `<circle class="stop"`).sorted()
+  expect dots_of(job) == dots_of(Job { ..job, layer_count: 0 })
 }
 
 test "a net with no pads has one tick, in the highest panel of its first trace or via" {
   (via, trace) = ("via A 0 0 1 on L3 to L1", "trace A 1 0 0 5 0 on L2")
   (first, second, ticks) = each((via, trace, [0, 1, 0, 0]), (trace, via, [0, 0, 1, 0]))
-  svg = draw("layers L0 L1 L2 L3\n{first}\n{second}\ntrace A 1 0 0 5 0 on L0")
-  expect panels(svg).map(drawn => drawn.count(`class="tick"`)) == ticks
-}
-
-// What's painted over the laminate of a board without layers.
-fn painted_on(svg: Str) -> List<Element> {
-  [panel] = read_drawing(svg).panels() else panic("there's one panel")
-  panel.over_laminate()
+  drawing = draw("layers L0 L1 L2 L3\n{first}\n{second}\ntrace A 1 0 0 5 0 on L0")
+  expect drawing.panels().map(panel => panel.ticks().size) == ticks
 }
 
 // The net's first piece of copper.
@@ -463,7 +446,7 @@ test "a line and its arrowhead are at most half as wide as either of their pads"
 }
 
 test "the pointer passes through all that's over the copper but dots and ticks" (sample: Sample) {
-  for panel in read_drawing(draw_job(sample.job())).panels() {
+  for panel in draw_job(sample.job()).panels() {
     for element in panel.over_laminate() {
       takes_pointer =
         element.is_copper() or element.has("class", "stop") or element.has("class", "tick")
@@ -493,7 +476,7 @@ fn points_of(tick: Tick) -> List<(F64, F64)> {
 test "all of each tick is on copper that's shown as short-covered" (sample: Sample) {
   job = sample.job().measuring_only(each(model.Name.all))
   covered = job.nets().filter(net => job.is_short_covered(net))
-  for panel in read_drawing(draw_job(job)).panels() {
+  for panel in draw_job(job).panels() {
     copper = panel.over_laminate().filter(element => element.is_copper())
     for tick in panel.ticks() {
       for (x, y) in points_of(tick) {
