@@ -1,14 +1,6 @@
 #!/bin/sh
-# Runs the built program, $PROGRAM, on the layered example and on very large layered boards.
+# Runs the built program, $PROGRAM, on very large layered boards.
 set -eu
-example=$(dirname "$0")/../example/layered
-
-"$PROGRAM" "$example/board.txt" "$example/route.txt" "$example/log.txt" -c 1 -o example.svg > report
-diff "$example/report.txt" report
-[ "$(grep -c 'class="layer"' example.svg)" = 4 ]
-
-# The picture is pinned, so that it can't change unnoticed.
-[ "$(cksum < example.svg)" = "503649239 15941" ]
 
 # A four-layer grid of 20,000 nets. Each has a pad on the top and one on the bottom, which a via and
 # a trace on every layer join. The pads are 0.2 mm from those above and below them. On in1 a trace

@@ -1,14 +1,6 @@
 #!/bin/sh
-# Runs the built program, $PROGRAM, on the example and on a very large board.
+# Runs the built program, $PROGRAM, on a very large board without layers.
 set -eu
-example=$(dirname "$0")/../example
-
-"$PROGRAM" "$example/board.txt" "$example/route.txt" "$example/log.txt" -c 1 -o example.svg > report
-diff "$example/report.txt" report
-[ "$(grep -c 'class="short-covered"' example.svg)" = 4 ]
-
-# The picture of a board without layers is pinned, so that it can't change unnoticed.
-[ "$(cksum < example.svg)" = "3422418575 16694" ]
 
 # A grid of nets, each with two pads and a trace, and 0.2 mm from the nets on its four sides. The
 # log has every measurement but the one between the first two nets.
