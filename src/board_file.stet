@@ -146,6 +146,13 @@ fn set_clearances(edit board: Board, clearances: ClearanceLines) {
   claim if succeeds { has_just_the_kept_clearances(board, clearances) }
 
   for name, line in clearances {
+    invariant every net: Text {
+      every clearance: Length {
+        has_own_clearance(board, net, clearance)
+          == (is_kept(clearances, net, clearance) and not _rest.has(net))
+      }
+    }
+
     net = board.nets.find(name)
       else fail BadLine { number: line.number, message: "the net {name} has no copper" }
     board.set_clearance(net, line.clearance)
