@@ -69,10 +69,10 @@ pub type Board {
 
   // Each name's spelling is kept.
   claim every net: NetId {
-    if @nets.get(net) is some(found) { @net_spellings.written.has(found.name) }
+    if @nets.get(net) is some(found) { @net_spellings.has(found.name) }
   }
   claim every pad: PadId {
-    if @pads.get(pad) is some(found) { @pad_spellings.written.has(found.name) }
+    if @pads.get(pad) is some(found) { @pad_spellings.has(found.name) }
   }
 
   // Every net has some copper to draw and to mark.
@@ -134,8 +134,7 @@ pub fn Board.add_pad(edit self, name: Name, net_name: Name, shape: Shape, span: 
 
   pad = @pads.add(name, Pad { name, shape, span }) else return false
   @pad_spellings.add(name)
-  net = @nets.find_or_add_by(net_name, _ => Net { name: net_name })
-  @net_spellings.add(net_name)
+  net = @nets.find_or_add_by(net_name, _ => new_net(edit @net_spellings, net_name))
   @net_pads.put(net, pad)
   true
 }
@@ -148,9 +147,15 @@ pub fn Board.add_track(edit self, net_name: Name, track: Track) {
   claim identical(@pads, old @pads) and identical(@net_pads, old @net_pads)
   claim identical(@own_clearances, old @own_clearances)
 
-  net = @nets.find_or_add_by(net_name, _ => Net { name: net_name })
-  @net_spellings.add(net_name)
+  net = @nets.find_or_add_by(net_name, _ => new_net(edit @net_spellings, net_name))
   @net_tracks.put(net, @tracks.add(track))
+}
+
+fn new_net(edit spellings: Spellings, name: Name) -> Net {
+  proved require spellings.admits(name)
+
+  spellings.add(name)
+  Net { name }
 }
 
 pub fn Board.set_clearance(edit self, net: NetId, clearance: Length) {

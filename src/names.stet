@@ -41,48 +41,33 @@ pub spec fn are_different_texts(names: [Name]) -> Bool {
   }
 }
 
-// The names of one kind that have been used so far. Nets, pads and layers each have their own.
-pub type Spellings {
-  pub readonly written: Set<Text> = Set(),
-  // The same names in Unicode's normal form C, in which all of a name's spellings are the same.
-  normal_forms: Set<Text> = Set(),
+// How each name of one kind is spelled. Nets, pads and layers each have their own. A name is found
+// by Unicode's normal form C, in which all of its spellings are the same.
+pub type Spellings { by_normal_form: Map<Text, Text> = Map() }
+
+// The name is here, in just this spelling.
+pub spec fn Spellings.has(self, name: Str) -> Bool {
+  any normal: Text {
+    normal == unicode.nfc_spec(name) and @by_normal_form.get(normal) == name
+  }
 }
-  // No name is here in two spellings.
-  claim every a: Text {
-    every b: Text {
-      if @written.has(a) and @written.has(b) and a != b {
-        unicode.nfc_spec(a) != unicode.nfc_spec(b)
-      }
+
+// The name isn't here in any other spelling.
+pub spec fn Spellings.admits(self, name: Str) -> Bool {
+  every normal: Text {
+    if normal == unicode.nfc_spec(name) and @by_normal_form.get(normal) is some(first) {
+      first == name
     }
   }
-
-  // Each name's normal form is kept.
-  claim every name: Text {
-    if @written.has(name) { has_normal_form(@normal_forms, name) }
-  }
-
-spec fn has_normal_form(normal_forms: Set<Text>, name: Str) -> Bool {
-  any normal: Text {
-    normal_forms.has(normal) and normal == unicode.nfc_spec(name)
-  }
 }
 
-pub fn Spellings.new() -> Spellings {
-  claim result.written.size == 0
-
-  Spellings {}
-}
-
-// The name has been written just this way before, or not in any spelling.
-pub spec fn Spellings.admits(self, name: Str) -> Bool {
-  @written.has(name) or not has_normal_form(@normal_forms, name)
-}
+pub fn Spellings.new() -> Spellings { Spellings {} }
 
 // Refuses a second spelling of a name. `kind` is what the message calls it, such as "net".
 pub fn Spellings.check(self, kind: Str, name: Str) {
-  claim if succeeds { @admits(name) }
+  claim succeeds == @admits(name)
 
-  if not @written.has(name) and @normal_forms.has(unicode.nfc(name)) {
+  if @by_normal_form.get(unicode.nfc(name)) is some(first) and first != name {
     fail Problem { message: "the {kind} {name} was spelled another way before" }
   }
 }
@@ -90,9 +75,10 @@ pub fn Spellings.check(self, kind: Str, name: Str) {
 pub fn Spellings.add(edit self, name: Str) {
   proved require @admits(name)
 
+  claim @has(name)
   claim every other: Text {
-    @written.has(other) == ((old @written).has(other) or other == name)
+    if (old self).has(other) { @has(other) }
   }
 
-  if @written.add(name) { @normal_forms.add(unicode.nfc(name)) }
+  @by_normal_form.put(unicode.nfc(name), name)
 }
