@@ -14,27 +14,16 @@
 11. Exit 0 means that saving the picture didn't cost the report.
 
 ## Other rules
-- Nets whose copper touches or overlaps on a layer are neighbours like any others. The board's design isn't checked, so nothing has to join a net's copper on two layers.
 - A net with no neighbours is short-covered, and one with fewer than two pads is open-covered, even if the log is empty.
-- A net with no pads can't be probed. If it has neighbours, neither it nor they can ever be short-covered, and the report says why.
-- A measurement counts even if the route never visits one of its pads. The report warns of such pads.
-- A short-covered net with no pads has one tick, on whichever of its traces and vias comes first in the file, in the highest panel that shows that piece.
 - The route's line is a tenth as wide as its median pad's shorter side, up to 2 pixels, and only gets thinner where a pad needs that. A pad under about a hundredth of a pixel gets no visible dot or line.
 - No name is reserved, so a pad, a net or a layer may be called `on`, `to`, `via`, `layers` or `clearance`.
 - `on top to top` means that one layer for a pad or a via. It's refused for a trace, like any ending with `to`.
 - A `layers` line with one name still makes a board with layers. A layer with no copper still has a panel.
 - The heading counts every `clearance` line, even one that's the same as `--clearance`.
 - Only one bad line is reported, which is the first. But a `clearance` line for a net with no copper is only reported once the rest of the board's file is good, since a bad line may have been meant as that copper.
-- The log holds no readings, since coverage is about what was measured and not whether it passed. A line with a third word is refused, and so is a pad that's measured against itself.
-- A pad in the route or the log that isn't on the board is an error. Nothing is saved or printed after an error in the input.
-- Pads lie along the axes. There are no rotated pads, arcs or poured areas, so those have to be given as traces and pads that cover them. A pour is given as traces, since a `rect` is a pad that the report asks to probe.
-- A number is never rounded: one with more than six decimals is refused. So is one beyond a kilometre, which keeps the arithmetic exact. A size must be more than 0, but the clearance may be 0.
-- Names are case-sensitive. Nets are printed in the byte order of their names, and a missing measurement between two nets is listed under both. The suggested pads are the first of each net in the board's file, and may be off the route.
+- Nets are printed in the byte order of their names. The suggested pads are the first of each net in the board's file, and may be off the route.
 - The hidden characters are Unicode's control characters, spaces, format characters, default-ignorable characters and non-characters, and U+2800, U+FFFC, U+16FE4 and U+1D159. So are U+10FE80 to U+10FEFF, which Stet uses for bytes that aren't UTF-8.
 - Only copper brings in a net's spelling, so a `clearance` line that spells it another way is refused as naming a net with no copper. An ending, the route and the log must also spell a layer or a pad just as the board does. A net, a pad and a layer may each spell one name in its own way.
 - The files must be UTF-8, even in their comments. One that isn't counts as a file that can't be read.
 - A line, and so a comment, ends at any of Unicode's line breaks: LF, CR LF, CR, a vertical tab, a form feed, U+0085, U+2028 or U+2029. Each counts in a message's line number.
-- `--out` is refused if it names one of the inputs. A hard link to the file that standard output is sent to is refused like that file. A symbolic link to it acts like `/dev/stdout`, so the file gets the picture and then the report.
-- The time grows with the square of the number of pieces on a layer that lie above one another, or that are long parallel diagonals. 45,000 pads in one column take about 4 s for each layer that they're on, and 4,500 such diagonals about 18 s.
-- A wide clearance costs time for each of its net's pieces, and each piece that they reach. On a four-layer board of 20,000 nets, a net of 5,000 vias takes about 1 s at 8 mm, 3 s at 50 mm, and 20 s if it reaches the whole board.
-- Copper is searched and drawn once for each layer that it's on. So 45,000 pads that all go through 64 layers take about 20 s and 2.5 GB of memory, and make a picture of 1.3 GB.
+- As `--out`, a hard link to the file that standard output is sent to is refused like that file. A symbolic link to it acts like `/dev/stdout`, so the file gets the picture and then the report.

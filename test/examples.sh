@@ -12,8 +12,23 @@ check() {
   [ "$(cksum < example.svg)" = "$3" ]
 }
 
+check example/small 0.5 "2221301400 4224"
+
 check example 1 "3422418575 16694"
 [ "$(grep -c 'class="short-covered"' example.svg)" = 4 ]
 
 check example/layered 1 "503649239 15941"
 [ "$(grep -c 'class="layer"' example.svg)" = 4 ]
+
+# README.md's first five indented blocks are the small example's files, its commands and its report.
+awk '/^    / { if (!is_inside) count++; is_inside = 1; print substr($0, 5) > ("block" count); next }
+  { is_inside = 0 }' "$project/README.md"
+diff "$project/example/small/board.txt" block1
+diff "$project/example/small/route.txt" block2
+diff "$project/example/small/log.txt" block3
+
+mkdir tmp
+ln -s "$PROGRAM" tmp/main
+ln -s "$project/example" example
+grep -vx 'stet build' block4 | sh > report
+diff block5 report

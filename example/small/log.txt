@@ -1,0 +1,1 @@
+J1.1 J1.2
