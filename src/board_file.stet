@@ -33,6 +33,7 @@ pub fn read_board(text: Str) -> Board {
 
   var board = Board.new([]), clearances = Map<Text, ClearanceLine>(), done = 0
   lines.each_line(text, row => {
+    // The board matches the lines that have been read, and this row is the next line's.
     invariant 0 <= done <= lines_of(text).size
     invariant has_taken_in(board, clearances, lines_of(text)[..done])
 

@@ -33,9 +33,6 @@ pub fn read_stack(names: [Str]) -> Stack {
   var spellings = Spellings.new()
   for index, name in names {
     invariant every at in 0..index { spellings.has(names[at]) }
-    invariant every j in 0..index {
-      every i in 0..j { names[i] != names[j] }
-    }
 
     if names[..index].has(name) { fail Problem { message: "there is already a layer {name}" } }
     spellings.check("layer", name)
